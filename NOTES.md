@@ -1,0 +1,15 @@
+# Notes
+
+## Open questions about the spec
+- **What does a format without subnormals do with its lowest exponent?** Hardware that flushes to zero reads all of those patterns as 0, so they couldn't survive decoding and encoding. Here they're ordinary normal numbers instead, apart from the pattern of all zeros, which is 0.
+- **Which formats are "supported"?** Those with 1 to 11 exponent bits and 0 to 52 fraction bits, whose exponents all lie in an F64's normal range. Every value is then exactly an F64, which the round trip needs.
+- **May a proposed format overflow?** Yes, where what it stores is still within the tolerance, as when 15.1 is held at a largest value of 15. Ruling that out would pass over a narrower format that meets the tolerance.
+
+## Rules that must always hold
+1. Every finite bit pattern survives decoding and encoding again unchanged.
+2. Rounding never reverses the order of two values.
+3. Rounding is exact: I get the very value that my rounding mode calls for.
+4. What I unpack is what I packed, rounded, and it takes no more bits than the format's width for each value.
+5. The report counts every value that changed, once, and no others.
+6. A proposed format meets the tolerance on every value that I supplied.
+7. No narrower supported format does.
