@@ -1,0 +1,131 @@
+// What a format is, and which ones are supported.
+//
+// A *code* is one value's bit pattern. From its highest bit down, it has the sign if there is one,
+// the exponent field and the fraction. Without the sign, a larger code stands for a larger number.
+
+part of anyfloat
+
+// A format can have no more range or precision than an F64, so that decoding is always exact.
+const max_exponent_bits = 11
+const max_fraction_bits = 52
+const min_exponent = -1022
+const max_exponent = 1023
+
+pub type ExponentBits = Int where 1 <= it <= max_exponent_bits
+pub type FractionBits = Int where 0 <= it <= max_fraction_bits
+pub type Bias = Int where -max_exponent <= it <= max_exponent
+pub type Width = Int where 1 <= it <= 64
+
+// Which codes are set aside for things that aren't finite numbers.
+// - `ieee`: the highest exponent field is infinity if the fraction is 0, and otherwise NaN
+// - `nan_only`: the code of all ones, with either sign, is NaN, and there's no infinity
+// - `finite`: every code is a finite number
+pub type Specials = ieee | nan_only | finite
+
+pub type Format {
+  pub readonly is_signed: Bool,
+  pub readonly exponent_bits: ExponentBits,
+  pub readonly fraction_bits: FractionBits,
+  pub readonly bias: Bias,
+  pub readonly specials: Specials,
+  // Without subnormals, the exponent field 0 is a normal one, except that the code 0 is zero.
+  pub readonly has_subnormals: Bool,
+} where lowest_bias(exponent_bits, specials) <= bias <= highest_bias(has_subnormals)
+
+pub Format is Equal
+
+pub type Unsupported = exponent_bits(Int) | fraction_bits(Int) | bias(Int)
+
+pub Unsupported is Shown {
+  fn text(self) -> Text {
+    match self {
+      :exponent_bits(n) => "a format needs 1 to {max_exponent_bits} exponent bits, not {n}"
+      :fraction_bits(n) => "a format needs 0 to {max_fraction_bits} fraction bits, not {n}"
+      :bias(n) => "with a bias of {n}, the format has exponents that an F64 doesn't"
+    }
+  }
+}
+
+// Whatever is left out is as in IEEE 754, where the bias is 2^(exponent_bits - 1) - 1.
+pub fn Format.new(
+  exponent_bits: Int,
+  fraction_bits: Int,
+  bias: Int? = none,
+  is_signed: Bool = true,
+  specials: Specials = :ieee,
+  has_subnormals: Bool = true,
+) -> Format fails Unsupported {
+  exponent = ExponentBits.of(exponent_bits) else fail :exponent_bits(exponent_bits)
+  fraction = FractionBits.of(fraction_bits) else fail :fraction_bits(fraction_bits)
+  chosen = bias else standard_bias(exponent)
+  if not (lowest_bias(exponent, specials) <= chosen <= highest_bias(has_subnormals)) {
+    fail :bias(chosen)
+  }
+
+  Format {
+    is_signed,
+    exponent_bits: exponent,
+    fraction_bits: fraction,
+    bias: chosen,
+    specials,
+    has_subnormals,
+  }
+}
+
+pub const binary64: Format = standard(11, 52, :ieee)
+pub const binary32: Format = standard(8, 23, :ieee)
+pub const binary16: Format = standard(5, 10, :ieee)
+pub const bfloat16: Format = standard(8, 7, :ieee)
+
+// The Open Compute Project's formats of 8 and 4 bits.
+pub const e5m2: Format = standard(5, 2, :ieee)
+pub const e4m3: Format = standard(4, 3, :nan_only)
+pub const e2m1: Format = standard(2, 1, :finite)
+
+fn standard(
+  exponent_bits: ExponentBits,
+  fraction_bits: FractionBits,
+  specials: Specials,
+) -> Format {
+  bias = standard_bias(exponent_bits)
+  Format { is_signed: true, exponent_bits, fraction_bits, bias, specials, has_subnormals: true }
+}
+
+fn standard_bias(exponent_bits: ExponentBits) -> Bias { (1 << (exponent_bits - 1)) - 1 }
+
+fn lowest_bias(exponent_bits: ExponentBits, specials: Specials) -> Int {
+  highest_field = (1 << exponent_bits) - if specials is :ieee { 2 } else { 1 }
+  highest_field - max_exponent
+}
+
+fn highest_bias(has_subnormals: Bool) -> Bias {
+  lowest_normal_field = if has_subnormals { 1 } else { 0 }
+  lowest_normal_field - min_exponent
+}
+
+// Returns how many bits each value takes.
+pub fn Format.width(self) -> Width { Int(@is_signed) + @exponent_bits + @fraction_bits }
+
+pub fn Format.has_infinity(self) -> Bool { @specials is :ieee }
+
+pub fn Format.has_nan(self) -> Bool {
+  match @specials {
+    :ieee => @fraction_bits > 0
+    :nan_only => true
+    :finite => false
+  }
+}
+
+pub Format is Shown {
+  fn text(self) -> Text {
+    sign = if @is_signed { "signed" } else { "unsigned" }
+    specials = match @specials {
+      :ieee => "IEEE specials"
+      :nan_only => "NaN only"
+      :finite => "finite only"
+    }
+
+    small = if @has_subnormals { "subnormals" } else { "no subnormals" }
+    "{sign} e{@exponent_bits}m{@fraction_bits}, bias {@bias}, {specials}, {small}"
+  }
+}

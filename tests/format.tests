@@ -1,0 +1,37 @@
+import anyfloat { Format }
+
+test "a format is like IEEE 754's unless it says otherwise" {
+  expect Format(5, 10) == anyfloat.binary16
+  expect "{Format(5, 10)}" == "signed e5m10, bias 15, IEEE specials, subnormals"
+  expect Format(11, 52).width() == 64
+}
+
+test "every choice is kept" {
+  format = Format(3, 2, bias: -4, is_signed: false, specials: :finite, has_subnormals: false)
+  expect "{format}" == "unsigned e3m2, bias -4, finite only, no subnormals"
+  expect format.width() == 5
+}
+
+test "a width that's out of range is refused" {
+  exponent_bits = each(Int.min_value(), 0, 12, Int.max_value())
+  expect Format(exponent_bits, 3) fails :exponent_bits(_)
+  expect Format(4, each(-1, 53)) fails :fraction_bits(_)
+}
+
+test "the exponents have to be among an F64's" {
+  expect Format(4, 3, bias: 1023).bias == 1023
+  expect Format(4, 3, bias: 1024) fails :bias(1024)
+  expect Format(4, 3, bias: 1022, has_subnormals: false).bias == 1022
+  expect Format(4, 3, bias: 1023, has_subnormals: false) fails :bias(1023)
+  expect Format(4, 3, bias: -1009).bias == -1009
+  expect Format(4, 3, bias: -1010) fails :bias(-1010)
+  expect Format(4, 3, bias: -1009, specials: :finite) fails :bias(-1009)
+  expect Format(11, 3, specials: :finite) fails :bias(1023)
+  expect Format(4, 3, bias: each(Int.min_value(), Int.max_value())) fails :bias(_)
+}
+
+test "a NaN needs a code of its own" {
+  expect Format(4, 1).has_nan() and not Format(4, 0).has_nan()
+  expect Format(4, 0, specials: :nan_only).has_nan()
+  expect not anyfloat.e2m1.has_nan() and not anyfloat.e4m3.has_infinity()
+}
