@@ -2,4 +2,4 @@
 
 pub module
 
-part parts/format
+part parts/format, parts/decoding
