@@ -2,4 +2,4 @@
 
 pub module
 
-part parts/format, parts/decoding
+part parts/format, parts/decoding, parts/encoding

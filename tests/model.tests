@@ -1,5 +1,5 @@
 // A slow, plain account of formats in exact arithmetic, which shares no code with the package.
-import anyfloat { Format, Specials }
+import anyfloat { Encoded, Format, Specials }
 import big { Integer }
 import sim
 
@@ -39,6 +39,59 @@ pub fn finite_count(format: Format) -> u64 {
 
 pub fn sign_bit(format: Format) -> u64 { u64(1) << (format.exponent_bits + format.fraction_bits) }
 
+// Encodes a finite value, by searching for the codes on either side of it.
+pub fn encode(format: Format, x: F64, rounding: Round) -> Encoded {
+  if x < 0.0 and not format.is_signed { return Encoded { code: 0, outcome: :overflowed } }
+  is_negative = x.bits() >> 63 == 1
+  sign = if is_negative and format.is_signed { sign_bit(format) } else { 0 }
+  size = exact(x).abs()
+  count = finite_count(format)
+
+  var below = u64(0), high = count
+  while below < high {
+    middle = high - (high - below) / 2
+    if value(format, middle).compare(size) <= 0 { below = middle } else { high = middle - 1 }
+  }
+
+  under = size.sub(value(format, below))
+  versus_half = under.compare(value(format, below + 1).sub(size))
+  goes_out =
+    not under.is_zero() and big.rounds_away(rounding, is_negative, below % 2 == 1, versus_half)
+  code = below + u64(goes_out)
+  if code >= count {
+    is_infinite = format.specials is :ieee and big.rounds_away(rounding, is_negative, true, 1)
+    return Encoded { code: sign + count - u64(not is_infinite), outcome: :overflowed }
+  }
+
+  if under.is_zero() { return Encoded { code: sign + code, outcome: :exact } }
+  Encoded { code: sign + code, outcome: if code == 0 { :vanished } else { :rounded } }
+}
+
+// Returns every supported format of a width that has one of these biases.
+pub fn formats_of(width: Int, biases: [Int]) -> List<Format> {
+  var formats = List<Format>()
+  for is_signed in [false, true] {
+    for exponent_bits in 1..=width - Int(is_signed) {
+      fraction_bits = width - Int(is_signed) - exponent_bits
+      for specials in Specials.all {
+        for has_subnormals in [false, true] {
+          for bias in biases {
+            format = Format(
+              exponent_bits, fraction_bits, bias, is_signed, specials, has_subnormals,
+            ) catch _ {
+              continue
+            }
+
+            formats.push(format)
+          }
+        }
+      }
+    }
+  }
+
+  formats
+}
+
 // Draws a format of any width, and often one at an end of an F64's range.
 pub fn any_format() -> Format {
   exponent_bits = 1 + Sim.below(11)
@@ -61,4 +114,22 @@ pub fn any_code(format: Format) -> u64 {
   near = u64(Sim.below(3))
   field = u64(Sim.below(1 << format.exponent_bits)) << format.fraction_bits
   sim.one_of([bits, bits >> Sim.below(64), near, count - 1 - near % count, field -% near]) % count
+}
+
+// Draws a finite value that's hard for the format: one of its own, a tie, one next to either of
+// those, or one from anywhere.
+pub fn any_value(format: Format) -> F64 {
+  code = any_code(format)
+  low = format.decode(code)
+  gap = if code + 1 < finite_count(format) {
+    format.decode(code + 1) - low
+  } else {
+    low - format.decode(max(code, 1) - 1)
+  }
+
+  anywhere = F64.from_bits(any_code(anyfloat.binary64))
+  between = low + gap * (F64(Sim.below(1000)) / 1000.0)
+  x = sim.one_of([low, low + gap / 2.0, low + gap, between, anywhere])
+  nudged = x.nextafter(sim.one_of([x, 0.0, F64.infinity()]))
+  min(nudged, F64.max_value()) * sim.one_of([1.0, -1.0])
 }
