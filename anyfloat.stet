@@ -2,4 +2,4 @@
 
 pub module
 
-part parts/format, parts/decoding, parts/encoding
+part parts/format, parts/decoding, parts/encoding, parts/packing
