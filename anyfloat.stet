@@ -1,5 +1,6 @@
-// Packs floats into formats of any width, with exact rounding.
+// Packs floats into formats of any width, with exact rounding, and proposes the narrowest format
+// for some data.
 
 pub module
 
-part parts/format, parts/decoding, parts/encoding, parts/packing
+part parts/format, parts/decoding, parts/encoding, parts/packing, parts/proposing

@@ -1,5 +1,5 @@
 // Times the package on ten million values.
-import anyfloat { Format }
+import anyfloat { Format, Tolerance }
 import random
 
 const count = 10_000_000
@@ -23,4 +23,17 @@ fn main() {
       if unpacked.size != count { panic("a value was lost") }
     }
   }
+
+  for tolerance in [Tolerance { absolute: 1e-2 }, Tolerance { relative: 1e-3 }, Tolerance {}] {
+    time_proposal("10 values", values[..10], tolerance)
+    time_proposal("all values", values, tolerance)
+    time_proposal("all values, sorted", values.sorted_by(x => x), tolerance)
+  }
+}
+
+fn time_proposal(name: Str, values: [F64], tolerance: Tolerance) {
+  start = Clock.monotonic()
+  format = anyfloat.propose(values, tolerance)
+  ms = (Clock.monotonic() - start).float_seconds() * 1e3
+  Console.print("{"propose for {name}".pad_end(44)}{ms.to_fixed(1).pad_start(6)} ms: {format}")
 }

@@ -1,0 +1,131 @@
+// Finds the narrowest format that meets a tolerance on some data.
+//
+// It tries the formats in order of width. There are millions, so it remembers each value that has
+// ruled one out, and only reads all of the data for a format that none of those rules out.
+
+part of anyfloat
+
+pub type Margin = F64 where it >= 0.0
+
+// How far a stored value may be from the original. Being within either margin is enough, and
+// `relative` is a share of the original's size. `Tolerance {}` allows no error.
+pub data Tolerance { relative: Margin = 0.0, absolute: Margin = 0.0 }
+
+// Whatever the margins, an infinity or a NaN has to stay what it is, and so does a finite number.
+pub fn Tolerance.allows(self, original: F64, stored: F64) -> Bool {
+  if original.is_nan() { return stored.is_nan() }
+  if not original.is_finite() or not stored.is_finite() { return stored == original }
+  error = (stored - original).abs()
+  error <= @absolute or error <= @relative * original.abs()
+}
+
+// Returns whether the format would store every one of the values within the tolerance.
+pub fn Format.meets(
+  self,
+  values: [F64],
+  tolerance: Tolerance,
+  rounding: Round = :half_even,
+) -> Bool {
+  values.all(value => @keeps(value, tolerance, rounding))
+}
+
+fn Format.keeps(self, value: F64, tolerance: Tolerance, rounding: Round) -> Bool {
+  @can_hold(value) and tolerance.allows(value, @decode(@encode_bits(value.bits(), rounding).code))
+}
+
+// Returns a format that meets the tolerance, and is as narrow as any that does. Of those, it has
+// the fewest exponent bits, then IEEE 754's specials and subnormals if it can, and then the bias
+// that's nearest to the standard one.
+pub fn propose(values: [F64], tolerance: Tolerance, rounding: Round = :half_even) -> Format {
+  demand = Demand { values, tolerance, rounding }
+  var hard = HardValues {}
+  for width in 1..64 {
+    for shape in shapes_of(width) {
+      if find_bias(shape, demand, edit hard) is some(format) { return format }
+    }
+  }
+
+  binary64  // This holds every F64 exactly.
+}
+
+data Demand { values: [F64], tolerance: Tolerance, rounding: Round }
+
+// A format, apart from its bias.
+data Shape {
+  is_signed: Bool,
+  exponent_bits: ExponentBits,
+  fraction_bits: FractionBits,
+  specials: Specials,
+  has_subnormals: Bool,
+}
+
+fn Shape.with_bias(self, bias: Bias) -> Format {
+  Format {
+    is_signed: @is_signed,
+    exponent_bits: @exponent_bits,
+    fraction_bits: @fraction_bits,
+    bias,
+    specials: @specials,
+    has_subnormals: @has_subnormals,
+  }
+}
+
+// Lists the shapes of a width, in the order that they're preferred.
+fn shapes_of(width: Width) -> List<Shape> {
+  var shapes = List<Shape>()
+  for exponent_bits in 1..=max_exponent_bits {
+    for specials in Specials.all {
+      for has_subnormals in [true, false] {
+        for is_signed in [true, false] {
+          fraction_bits = FractionBits.of(width - exponent_bits - Int(is_signed)) else continue
+          shapes.push(Shape { is_signed, exponent_bits, fraction_bits, specials, has_subnormals })
+        }
+      }
+    }
+  }
+
+  shapes
+}
+
+// The biases that work are consecutive, so the first one found is the nearest to the standard one.
+fn find_bias(shape: Shape, demand: Demand, edit hard: HardValues) -> Format? {
+  low = lowest_bias(shape.exponent_bits, shape.specials)
+  end = highest_bias(shape.has_subnormals) + 1
+  if low >= end { return none }
+
+  start = Int(standard_bias(shape.exponent_bits)).clamp(low, end)
+  for bias in start..end {
+    if hard.passes(shape.with_bias(bias), demand) { return shape.with_bias(bias) }
+  }
+
+  for bias in reverse low..start {
+    if hard.passes(shape.with_bias(bias), demand) { return shape.with_bias(bias) }
+  }
+
+  none
+}
+
+// The positions of the values that have ruled out a format, in the order that they were found.
+type HardValues { indexes: List<Size> = [] }
+
+// Returns whether the format meets the demand, and remembers a value that shows it doesn't.
+fn HardValues.passes(edit self, format: Format, demand: Demand) -> Bool {
+  Demand { values, tolerance, rounding } = demand
+  for index in reverse @indexes {
+    if not format.keeps(values[index], tolerance, rounding) { return false }
+  }
+
+  // Hard values often lie together, so this carries on from the last one, and then wraps around.
+  start = @indexes.last() else 0
+  index = first_miss(format, demand, start, values.size) else first_miss(format, demand, 0, start)
+  if index is some(found) { @indexes.push(found) }
+  index is none
+}
+
+fn first_miss(format: Format, demand: Demand, start: Size, end: Size) -> Size? {
+  for index in start..end {
+    if not format.keeps(demand.values[index], demand.tolerance, demand.rounding) { return index }
+  }
+
+  none
+}

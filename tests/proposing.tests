@@ -1,0 +1,79 @@
+import anyfloat { Format, Tolerance, propose }
+import ./model
+
+const infinity = F64.infinity()
+
+test "either margin is enough, up to and including its edge" {
+  tolerance = Tolerance { relative: 0.25, absolute: 1.0 }
+  expect tolerance.allows(-8.0, -10.0) and tolerance.allows(-8.0, -6.0)
+  expect not tolerance.allows(-8.0, -10.001) and not tolerance.allows(-8.0, -5.999)
+  expect tolerance.allows(0.5, -0.5) and not tolerance.allows(0.5, 1.501)
+  expect Tolerance {}.allows(-0.0, 0.0) and not Tolerance {}.allows(5e-324, 0.0)
+}
+
+test "no margin lets a value become or stop being a special" {
+  tolerance = Tolerance { relative: infinity, absolute: infinity }
+  expect tolerance.allows(infinity, infinity) and tolerance.allows(F64.nan(), F64.nan())
+  expect not tolerance.allows(infinity, each(1e308, -infinity, F64.nan()))
+  expect not tolerance.allows(each(1e308, F64.nan()), infinity)
+  expect not tolerance.allows(1.0, F64.nan())
+}
+
+test "a margin can't be negative or a NaN" {
+  expect anyfloat.Margin.of(each(-1e-9, F64.nan())) is none
+}
+
+test "a format's own values bring back that format" {
+  values = List.filled_by(16, code => anyfloat.e2m1.decode(u64(code)))
+  expect propose(values, Tolerance {}) == anyfloat.e2m1
+}
+
+test "bytes need 8 bits and no sign" {
+  format = propose(List.filled_by(256, n => F64(n)), Tolerance {})
+  expect "{format}" == "unsigned e1m7, bias -6, finite only, subnormals"
+}
+
+test "no data needs only one bit" { expect propose([], Tolerance {}).width() == 1 }
+
+test "specials and signs in the data get codes" {
+  expect propose([0.0, 1.0], Tolerance {}).width() == 1
+  expect propose([0.0, -1.0], Tolerance {}).width() == 2
+  expect "{propose([1.0, 2.0, F64.nan()], Tolerance {})}"
+    == "unsigned e1m1, bias 0, NaN only, subnormals"
+  expect "{propose([1.0, F64.nan(), -infinity], Tolerance {})}"
+    == "signed e1m1, bias 0, IEEE specials, subnormals"
+}
+
+test "the rounding matters" {
+  values = List.filled_by(90, n => 1.0 + F64(n) / 100.0)
+  tolerance = Tolerance { absolute: 0.07 }
+
+  // Steps of 1/8 are close enough only if a value can go to the nearer one.
+  expect propose(values, tolerance).width() == 4 and propose(values, tolerance, :down).width() == 5
+}
+
+test "a proposal meets the tolerance, and no narrower format does" (
+  rounding: Round,
+  numerators: [i8; 4],
+  scale: u8,
+  relative: u8,
+  absolute: u8,
+) {
+  values = numerators.map(n => F64(n).ldexp(Int(scale) - 128))
+  tolerance = Tolerance {
+    relative: 0.05 + F64(relative) / 500.0,
+    absolute: F64(absolute % 8).ldexp(Int(scale) - 128),
+  }
+
+  format = propose(values, tolerance, rounding)
+  stored = format.pack(values, rounding).0.unpack()
+  for i, value in values {
+    expect (stored[i] - value).abs() <= max(tolerance.absolute, tolerance.relative * value.abs())
+  }
+
+  biases = List.filled_by(2049, i => i - 1024)
+  for width in 1..format.width() {
+    expect not model.formats_of(width, biases)
+      .any(other => other.meets(values, tolerance, rounding))
+  }
+}
