@@ -15,6 +15,7 @@ fn time<R>(name: Str, work: fn() -> R fails anyfloat.NanAt) -> R {
 fn main() {
   var rng = random.new(1)
   values = List.filled_by(count, _ => rng.normal())
+  _ = time("copy, for comparison", () => values.map(x => -x))
   for format in [anyfloat.e2m1, Format(4, 6), anyfloat.binary32, Format(10, 50)] {
     for rounding in [Round.half_even, Round.floor] {
       (packed, _) =

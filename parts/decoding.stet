@@ -2,6 +2,10 @@
 //
 // This part and the next work on an F64's bits. A *magnitude* is those bits without the sign, and
 // magnitudes are in the same order as the numbers that they stand for.
+//
+// Their inline functions run in vector loops. A `match`, a guard, or an `if` on just the format or
+// the rounding would stop those from being vectorized, so they use arithmetic on Bools, and
+// wrapping operators where nothing can wrap.
 
 part of anyfloat
 
@@ -18,17 +22,7 @@ const f64_leading_one: u64 = 1 << f64_fraction_bits
 pub fn Format.decode(self, code: u64) -> F64 {
   require @has_code(code)
 
-  is_negative = code >= @sign_bit()
-  unsigned = if is_negative { code - @sign_bit() } else { code }
-  magnitude = if unsigned <= @largest_code() {
-    @magnitude_of(unsigned)
-  } else if @has_infinity() and unsigned == @largest_code() + 1 {
-    f64_infinity
-  } else {
-    f64_nan
-  }
-
-  F64.from_bits(if is_negative { magnitude + f64_sign } else { magnitude })
+  @load(code)
 }
 
 // Returns whether a number fits in the format's width.
@@ -42,35 +36,40 @@ pub fn Format.smallest(self) -> F64? {
   if @largest_code() == 0 { none } else { F64.from_bits(@magnitude_of(1)) }
 }
 
-// In an unsigned format, this is above every code.
-fn Format.sign_bit(self) -> u64 { u64(1) << (@exponent_bits + @fraction_bits) }
-
-fn Format.largest_code(self) -> u64 {
-  reserved = match @specials {
-    :ieee => u64(1) << @fraction_bits
-    :nan_only => 1
-    :finite => 0
-  }
-
-  @sign_bit() - 1 - reserved
+inline fn Format.load(self, code: u64) -> F64 {
+  is_negative = code >= @sign_bit()
+  unsigned = if is_negative { code - @sign_bit() } else { code }
+  finite = @magnitude_of(min(unsigned, @largest_code()))
+  special = if unsigned == @largest_code() + 1 and @has_infinity() { f64_infinity } else { f64_nan }
+  magnitude = if unsigned <= @largest_code() { finite } else { special }
+  F64.from_bits(if is_negative { magnitude +% f64_sign } else { magnitude })
 }
 
-// Returns what to add to this format's exponent field to get an F64's.
-fn Format.field_offset(self) -> Int { f64_bias - @bias }
-
-// Returns how many more fraction bits an F64 has.
-fn Format.dropped_bits(self) -> Int { f64_fraction_bits - @fraction_bits }
-
-fn Format.magnitude_of(self, code: u64) -> u64 {
-  aligned = code << @dropped_bits()
+inline fn Format.magnitude_of(self, code: u64) -> u64 {
+  aligned = code <<% @dropped_bits()
 
   // A subnormal moves up until its first 1 is the leading one, or as far as an F64's exponent
   // allows.
   leading_zeros = max(f64_fraction_bits + 1 - aligned.bit_width(), 0)
-  lift = if @has_subnormals { min(leading_zeros, @field_offset()) } else { 0 }
+  lift = min(leading_zeros, Int(@has_subnormals) * @field_offset())
   if code == 0 {
     0
   } else {
-    (aligned << lift) + u64(@field_offset() - lift) * f64_leading_one
+    (aligned <<% lift) +% u64(@field_offset() - lift) * f64_leading_one
   }
 }
+
+// In an unsigned format, this is above every code.
+inline fn Format.sign_bit(self) -> u64 { u64(1) << (@exponent_bits + @fraction_bits) }
+
+// Returns the code of the largest finite value. An infinity has the next one.
+inline fn Format.largest_code(self) -> u64 {
+  reserved = (u64(@specials is :ieee) << @fraction_bits) + u64(@specials is :nan_only)
+  @sign_bit() - 1 -% reserved
+}
+
+// Returns what to add to this format's exponent field to get an F64's.
+inline fn Format.field_offset(self) -> Int { f64_bias - @bias }
+
+// Returns how many more fraction bits an F64 has.
+inline fn Format.dropped_bits(self) -> Int { f64_fraction_bits - @fraction_bits }

@@ -21,7 +21,8 @@ pub NoNan is Shown {
 // Returns the code for a value, and what that did to it.
 pub fn Format.encode(self, value: F64, rounding: Round = :half_even) -> Encoded fails NoNan {
   if not @can_hold(value) { fail NoNan {} }
-  @encode_bits(value.bits(), rounding)
+  stored = @store(value, rounding)
+  Encoded { code: stored.code, outcome: stored.outcome() }
 }
 
 // Returns what a value becomes when it's encoded and then decoded.
@@ -31,40 +32,57 @@ pub fn Format.round(self, value: F64, rounding: Round = :half_even) -> F64 fails
 
 fn Format.can_hold(self, value: F64) -> Bool { @has_nan() or not value.is_nan() }
 
-fn Format.encode_bits(self, bits: u64, rounding: Round) -> Encoded {
-  is_negative = bits >= f64_sign
-  magnitude = if is_negative { bits - f64_sign } else { bits }
-  if magnitude > f64_infinity { return Encoded { code: @nan_code(), outcome: :exact } }
-  if is_negative and not @is_signed {
-    return Encoded { code: 0, outcome: if magnitude == 0 { :exact } else { :overflowed } }
-  }
-
-  Encoded { code, outcome } = @encode_magnitude(magnitude, is_negative, rounding)
-  Encoded { code: if is_negative { code + @sign_bit() } else { code }, outcome }
+// An Encoded whose outcome is in flags, of which at most one is set. A vector loop can't
+// work with the variant.
+data Stored {
+  code: u64,
+  is_rounded: Bool = false,
+  has_vanished: Bool = false,
+  has_overflowed: Bool = false,
 }
 
-fn Format.nan_code(self) -> u64 {
-  quiet_bit = if @specials is :ieee { (u64(1) << @fraction_bits) / 2 } else { 0 }
+fn Stored.outcome(self) -> Outcome {
+  if @has_overflowed { return :overflowed }
+  if @has_vanished { return :vanished }
+  if @is_rounded { :rounded } else { :exact }
+}
+
+inline fn Format.store(self, value: F64, rounding: Round) -> Stored {
+  is_negative = value.bits() >= f64_sign
+  magnitude = value.bits() % f64_sign
+  unsigned = @store_magnitude(magnitude, is_negative, rounding)
+  if magnitude > f64_infinity { return Stored { code: @nan_code() } }
+  if is_negative and not @is_signed { return Stored { code: 0, has_overflowed: magnitude > 0 } }
+  Stored { ..unsigned, code: unsigned.code + if is_negative { @sign_bit() } else { 0 } }
+}
+
+inline fn Format.nan_code(self) -> u64 {
+  quiet_bit = (u64(@has_infinity()) << @fraction_bits) / 2
   @largest_code() + 1 + quiet_bit
 }
 
-fn Format.encode_magnitude(self, magnitude: u64, is_negative: Bool, rounding: Round) -> Encoded {
-  if magnitude == f64_infinity {
-    outcome: Outcome = if @has_infinity() { :exact } else { :overflowed }
-    return Encoded { code: @largest_code() + u64(@has_infinity()), outcome }
-  }
-
+inline fn Format.store_magnitude(
+  self,
+  magnitude: u64,
+  is_negative: Bool,
+  rounding: Round,
+) -> Stored {
   place = @locate(magnitude)
   code = place.below + u64(place.rounds_outward(is_negative, rounding))
-  if code > @largest_code() {
-    is_infinite = @has_infinity() and not is_inward(is_negative, rounding)
-    return Encoded { code: @largest_code() + u64(is_infinite), outcome: :overflowed }
+  if magnitude == f64_infinity {
+    return Stored {
+      code: @largest_code() + u64(@has_infinity()),
+      has_overflowed: not @has_infinity(),
+    }
   }
 
-  Encoded {
-    code,
-    outcome: if place.twice_past == 0 { :exact } else if code == 0 { :vanished } else { :rounded },
+  if code > @largest_code() {
+    is_infinite = @has_infinity() and not is_inward(is_negative, rounding)
+    return Stored { code: @largest_code() + u64(is_infinite), has_overflowed: true }
   }
+
+  is_changed = place.twice_past > 0
+  Stored { code, is_rounded: is_changed and code > 0, has_vanished: is_changed and code == 0 }
 }
 
 // Where a magnitude lies among a format's values, if its exponents went on without end. `below` is
@@ -72,16 +90,18 @@ fn Format.encode_magnitude(self, magnitude: u64, is_negative: Bool, rounding: Ro
 // on the code if `twice_past` is 0, and halfway if that equals `gap`.
 data Place { below: u64, twice_past: u64, gap: u64 }
 
-fn Format.locate(self, magnitude: u64) -> Place {
-  if not @has_subnormals and magnitude < @magnitude_of(1) {
+inline fn Format.locate(self, magnitude: u64) -> Place {
+  // Without subnormals, there's a wide gap between 0 and the smallest value.
+  smallest = u64(@field_offset()) * f64_leading_one + (u64(1) << @dropped_bits())
+  if magnitude < smallest and not @has_subnormals {
     twice = magnitude + min(magnitude, f64_leading_one)
-    return Place { below: 0, twice_past: twice, gap: @magnitude_of(1) }
+    return Place { below: 0, twice_past: twice, gap: smallest }
   }
 
   // Taking the offset from the exponent field leaves the code, with more fraction bits after it. If
   // the value is subnormal here, the field stops at 1, and the rest of the offset becomes a shift.
-  spare = max(Int(magnitude >> f64_fraction_bits) - 1, 0)
-  taken = if @has_subnormals { min(spare, @field_offset()) } else { @field_offset() }
+  spare = max(Int(magnitude >> f64_fraction_bits) - Int(@has_subnormals), 0)
+  taken = min(spare, @field_offset())
   long_code = magnitude - u64(taken) * f64_leading_one
 
   // A shift of 63 already leaves less than half of the smallest code, as any longer one would.
@@ -91,21 +111,22 @@ fn Format.locate(self, magnitude: u64) -> Place {
 }
 
 // Returns whether the rounding chooses the code that's farther from 0.
-fn Place.rounds_outward(self, is_negative: Bool, rounding: Round) -> Bool {
-  match rounding {
-    :half_even => @twice_past + (@below & 1) > @gap
-    :half_up => @twice_past >= @gap
-    :half_down => @twice_past > @gap
-    :up | :down | :ceiling | :floor => @twice_past > 0 and not is_inward(is_negative, rounding)
-  }
+inline fn Place.rounds_outward(self, is_negative: Bool, rounding: Round) -> Bool {
+  tie_break = (@below & u64(rounding is :half_even)) + u64(rounding is :half_up)
+  is_past_half = @twice_past + tie_break > @gap
+  (@twice_past > 0 and is_outward(is_negative, rounding))
+    or (is_past_half and not is_inward(is_negative, rounding))
 }
 
-// Returns whether the rounding always goes toward 0, for a value of this sign.
-fn is_inward(is_negative: Bool, rounding: Round) -> Bool {
-  match rounding {
-    :down => true
-    :ceiling => is_negative
-    :floor => not is_negative
-    :up | :half_even | :half_up | :half_down => false
-  }
+// These two return whether the rounding always goes toward 0, or away from it, for a sign.
+inline fn is_inward(is_negative: Bool, rounding: Round) -> Bool {
+  (rounding is :down)
+    | (is_negative and rounding is :ceiling)
+    | (not is_negative and rounding is :floor)
+}
+
+inline fn is_outward(is_negative: Bool, rounding: Round) -> Bool {
+  (rounding is :up)
+    | (is_negative and rounding is :floor)
+    | (not is_negative and rounding is :ceiling)
 }

@@ -14,7 +14,7 @@ const max_exponent = 1023
 pub type ExponentBits = Int where 1 <= it <= max_exponent_bits
 pub type FractionBits = Int where 0 <= it <= max_fraction_bits
 pub type Bias = Int where -max_exponent <= it <= max_exponent
-pub type Width = Int where 1 <= it <= 64
+pub type Width = fields.Width
 
 // Which codes are set aside for things that aren't finite numbers.
 // - `ieee`: the highest exponent field is infinity if the fraction is 0, and otherwise NaN

@@ -1,10 +1,15 @@
-// Packs an array's codes end to end. They fill each byte from its lowest bit, with each code's
-// lowest bit first, and zeros pad the last byte. There's no header.
+// Packs arrays of values, a block at a time.
 
 part of anyfloat
 
-import cursor/low_bits
+import cpu/simd512
+import ./fields
 
+// A block's codes stay in the cache between being encoded and being written.
+const block_size = 256
+
+// The values' codes, end to end. They fill each byte from its lowest bit, with each code's lowest
+// bit first, and zeros pad the last byte. There's no header.
 pub type Packed {
   pub readonly format: Format,
   pub readonly count: Size,
@@ -36,24 +41,48 @@ pub WrongSize is Shown {
 }
 
 // Returns how many bytes this many values take.
-pub fn Format.packed_size(self, count: Size) -> Int { (count * @width() + 7) / 8 }
+pub fn Format.packed_size(self, count: Size) -> Int { fields.byte_count(@width(), count) }
 
 pub fn Format.pack(self, values: [F64], rounding: Round = :half_even) -> (Packed, Report)
     fails NanAt {
-  var writer = low_bits.Writer.new(), report = Report {}
-  for index, value in values {
-    Encoded { code, outcome } = @encode(value, rounding) catch _ { fail NanAt { index } }
-    writer.put(Int.wrap(code), min(@width(), 32))
-    if @width() > 32 { writer.put(Int(code >> 32), @width() - 32) }
-    match outcome {
-      :exact => report.exact += 1
-      :rounded => report.rounded += 1
-      :vanished => report.vanished += 1
-      :overflowed => report.overflowed += 1
-    }
+  if not @has_nan() and values.find_where(value => value.is_nan()) is some(index) {
+    fail NanAt { index }
+  }
+
+  var writer = fields.Writer(@width(), values.size), report = Report {}
+  var codes = [u64(0); block_size]
+  for start in 0..values.size by block_size {
+    block = values[start..min(start + block_size, values.size)]
+    @store_block(block, rounding, edit codes[..block.size], edit report)
+    writer.write(codes[..block.size])
   }
 
   (Packed { format: self, count: values.size, bytes: writer.finish() }, report)
+}
+
+simd fn Format.store_block(
+  self,
+  values: [F64],
+  rounding: Round,
+  edit codes: [u64],
+  edit report: Report,
+) {
+  require codes.size == values.size
+
+  simd512.enable()
+  var rounded = 0, vanished = 0, overflowed = 0
+  for i, value in values {
+    stored = @store(value, rounding)
+    codes[i] = stored.code
+    rounded += Int(stored.is_rounded)
+    vanished += Int(stored.has_vanished)
+    overflowed += Int(stored.has_overflowed)
+  }
+
+  report.exact += values.size - rounded - vanished - overflowed
+  report.rounded += rounded
+  report.vanished += vanished
+  report.overflowed += overflowed
 }
 
 // Takes back the bytes of a Packed, as from a file. The padding isn't looked at.
@@ -65,23 +94,23 @@ pub fn Packed.new(format: Format, count: Size, take bytes: List<u8>) -> Packed f
 
 // Returns one value, without unpacking the others.
 pub fn Packed.get(self, index: Int) -> F64? {
-  if 0 <= index < @count { @format.decode(@code_at(index)) } else { none }
+  if index < 0 or index >= @count { return none }
+  @format.load(fields.read(@bytes, @format.width(), index))
 }
 
 pub fn Packed.unpack(self) -> List<F64> {
-  List.filled_by(@count, index => @format.decode(@code_at(index)))
-}
-
-fn Packed.code_at(self, index: Size) -> u64 {
-  width = @format.width()
-  low = read_bits(@bytes, index * width, min(width, 32))
-  if width > 32 {
-    low + (read_bits(@bytes, index * width + 32, width - 32) << 32)
-  } else {
-    low
+  var values = List<F64>(), codes = [u64(0); block_size]
+  values.reserve(@count)
+  for start in 0..@count by block_size {
+    size = min(block_size, @count - start)
+    for i in 0..size { codes[i] = fields.read(@bytes, @format.width(), start + i) }
+    @format.load_block(codes[..size], edit values)
   }
+
+  values
 }
 
-fn read_bits(bytes: [u8], position: Int, count: Int) -> u64 {
-  low_bits.peek_at(bytes, position) & ((u64(1) << count) - 1)
+simd fn Format.load_block(self, codes: [u64], edit values: List<F64>) {
+  simd512.enable()
+  for code in codes { values.push(@load(code)) }
 }

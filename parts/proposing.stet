@@ -30,7 +30,7 @@ pub fn Format.meets(
 }
 
 fn Format.keeps(self, value: F64, tolerance: Tolerance, rounding: Round) -> Bool {
-  @can_hold(value) and tolerance.allows(value, @decode(@encode_bits(value.bits(), rounding).code))
+  @can_hold(value) and tolerance.allows(value, @decode(@store(value, rounding).code))
 }
 
 // Returns a format that meets the tolerance, and is as narrow as any that does. Of those, it has
