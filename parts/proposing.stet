@@ -1,7 +1,8 @@
 // Finds the narrowest format that meets a tolerance on some data.
 //
-// It tries the formats in order of width. There are millions, so it remembers each value that has
-// ruled one out, and only reads all of the data for a format that none of those rules out.
+// It tries the formats in order of width. There are millions, so it skips the biases whose range
+// misses the largest or the smallest value. It also remembers each value that has ruled a format
+// out, and only reads all of the data for a format that none of those rules out.
 
 part of anyfloat
 
@@ -12,7 +13,7 @@ pub type Margin = F64 where it >= 0.0
 pub data Tolerance { relative: Margin = 0.0, absolute: Margin = 0.0 }
 
 // Whatever the margins, an infinity or a NaN has to stay what it is, and so does a finite number.
-pub fn Tolerance.allows(self, original: F64, stored: F64) -> Bool {
+pub inline fn Tolerance.allows(self, original: F64, stored: F64) -> Bool {
   if original.is_nan() { return stored.is_nan() }
   if not original.is_finite() or not stored.is_finite() { return stored == original }
   error = (stored - original).abs()
@@ -26,18 +27,27 @@ pub fn Format.meets(
   tolerance: Tolerance,
   rounding: Round = :half_even,
 ) -> Bool {
-  values.all(value => @keeps(value, tolerance, rounding))
+  @first_miss(values, tolerance, rounding) is none
 }
 
-fn Format.keeps(self, value: F64, tolerance: Tolerance, rounding: Round) -> Bool {
-  @can_hold(value) and tolerance.allows(value, @decode(@store(value, rounding).code))
+simd fn Format.first_miss(self, values: [F64], tolerance: Tolerance, rounding: Round) -> Size? {
+  simd512.enable()
+  for index, value in values {
+    if not @keeps(value, tolerance, rounding) { return index }
+  }
+
+  none
+}
+
+inline fn Format.keeps(self, value: F64, tolerance: Tolerance, rounding: Round) -> Bool {
+  @can_hold(value) and tolerance.allows(value, @load(@store(value, rounding).code))
 }
 
 // Returns a format that meets the tolerance, and is as narrow as any that does. Of those, it has
 // the fewest exponent bits, then IEEE 754's specials and subnormals if it can, and then the bias
 // that's nearest to the standard one.
 pub fn propose(values: [F64], tolerance: Tolerance, rounding: Round = :half_even) -> Format {
-  demand = Demand { values, tolerance, rounding }
+  demand = Demand(values, tolerance, rounding)
   var hard = HardValues {}
   for width in 1..64 {
     for shape in shapes_of(width) {
@@ -48,7 +58,34 @@ pub fn propose(values: [F64], tolerance: Tolerance, rounding: Round = :half_even
   binary64  // This holds every F64 exactly.
 }
 
-data Demand { values: [F64], tolerance: Tolerance, rounding: Round }
+// `largest` and `smallest` are the extremes, by size, of the finite values that can't be stored
+// as 0.
+data Demand { values: [F64], tolerance: Tolerance, rounding: Round, largest: F64?, smallest: F64? }
+
+fn Demand.new(values: [F64], tolerance: Tolerance, rounding: Round) -> Demand {
+  var largest: F64? = none, smallest: F64? = none
+  for value in values {
+    if not value.is_finite() or tolerance.allows(value, 0.0) { continue }
+    if largest is not some(best) or value.abs() > best.abs() { largest = value }
+    if smallest is not some(best) or value.abs() < best.abs() { smallest = value }
+  }
+
+  Demand { values, tolerance, rounding, largest, smallest }
+}
+
+// Returns whether the format's range ends too far below a value. A higher bias only lowers it.
+fn Demand.ends_too_low(self, format: Format) -> Bool {
+  value = @largest else return false
+  limit = format.largest()
+  limit < value.abs() and not @tolerance.allows(value, limit.copysign(value))
+}
+
+// Returns whether the format's range starts too far above a value. A lower bias only raises it.
+fn Demand.starts_too_high(self, format: Format) -> Bool {
+  value = @smallest else return false
+  limit = format.smallest() else return false
+  limit > value.abs() and not @tolerance.allows(value, limit.copysign(value))
+}
 
 // A format, apart from its bias.
 data Shape {
@@ -89,8 +126,7 @@ fn shapes_of(width: Width) -> List<Shape> {
 
 // The biases that work are consecutive, so the first one found is the nearest to the standard one.
 fn find_bias(shape: Shape, demand: Demand, edit hard: HardValues) -> Format? {
-  low = lowest_bias(shape.exponent_bits, shape.specials)
-  end = highest_bias(shape.has_subnormals) + 1
+  (low, end) = possible_biases(shape, demand)
   if low >= end { return none }
 
   start = Int(standard_bias(shape.exponent_bits)).clamp(low, end)
@@ -105,27 +141,44 @@ fn find_bias(shape: Shape, demand: Demand, edit hard: HardValues) -> Format? {
   none
 }
 
+// Returns the first bias that's worth trying, and the one after the last, by two binary searches.
+fn possible_biases(shape: Shape, demand: Demand) -> (Int, Int) {
+  var low = lowest_bias(shape.exponent_bits, shape.specials)
+  var end = highest_bias(shape.has_subnormals) + 1
+
+  var searched = low
+  while searched < end {
+    bias = searched + (end - searched) / 2
+    if demand.ends_too_low(shape.with_bias(bias)) { end = bias } else { searched = bias + 1 }
+  }
+
+  searched = end
+  while low < searched {
+    bias = low + (searched - low) / 2
+    if demand.starts_too_high(shape.with_bias(bias)) { low = bias + 1 } else { searched = bias }
+  }
+
+  (low, end)
+}
+
 // The positions of the values that have ruled out a format, in the order that they were found.
 type HardValues { indexes: List<Size> = [] }
 
 // Returns whether the format meets the demand, and remembers a value that shows it doesn't.
 fn HardValues.passes(edit self, format: Format, demand: Demand) -> Bool {
-  Demand { values, tolerance, rounding } = demand
+  Demand { values, tolerance, rounding, .. } = demand
   for index in reverse @indexes {
     if not format.keeps(values[index], tolerance, rounding) { return false }
   }
 
   // Hard values often lie together, so this carries on from the last one, and then wraps around.
   start = @indexes.last() else 0
-  index = first_miss(format, demand, start, values.size) else first_miss(format, demand, 0, start)
-  if index is some(found) { @indexes.push(found) }
-  index is none
-}
-
-fn first_miss(format: Format, demand: Demand, start: Size, end: Size) -> Size? {
-  for index in start..end {
-    if not format.keeps(demand.values[index], demand.tolerance, demand.rounding) { return index }
+  if format.first_miss(values[start..], tolerance, rounding) is some(offset) {
+    @indexes.push(start + offset)
+    return false
   }
 
-  none
+  index = format.first_miss(values[..start], tolerance, rounding) else return true
+  @indexes.push(index)
+  false
 }

@@ -77,3 +77,26 @@ test "a proposal meets the tolerance, and no narrower format does" (
       .any(other => other.meets(values, tolerance, rounding))
   }
 }
+
+test "the ends of an F64's range are within reach" {
+  expect propose([F64.max_value(), 5e-324, -1.0], Tolerance {}) == anyfloat.binary64
+  expect "{propose([5e-324], Tolerance {})}"
+    == "unsigned e1m52, bias 1023, IEEE specials, subnormals"
+  expect "{propose([(1.0).ldexp(1023)], Tolerance {})}"
+    == "unsigned e1m0, bias -1022, finite only, subnormals"
+}
+
+test "one hard value is found wherever it is" {
+  var values = List.filled(1000, 1.0)
+  values[each(0, 1, 500, 999)] = 1.0 + 1.0 / 1024.0
+  values[700] = 1.25
+  expect propose(values, Tolerance {}).fraction_bits == 10
+}
+
+test "a format's values never need a wider one" (rounding: Round, count: u8) {
+  format = model.any_format()
+  values = List.filled_by(count % 8, _ => format.round(model.any_value(format), rounding))
+  proposed = propose(values, Tolerance {}, rounding)
+  expect proposed.width() <= format.width()
+  expect proposed.pack(values, rounding).0.unpack() == values
+}
