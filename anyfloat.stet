@@ -4,3 +4,5 @@
 pub module
 
 part parts/format, parts/decoding, parts/encoding, parts/packing, parts/proposing
+part parts/meaning
+part proofs/decoding

@@ -21,12 +21,17 @@ const f64_leading_one: u64 = 1 << f64_fraction_bits
 // Returns the number that a code stands for, which is always exactly an F64.
 pub fn Format.decode(self, code: u64) -> F64 {
   require @has_code(code)
+  claim @stands_for(code, result)
 
   @load(code)
 }
 
 // Returns whether a number fits in the format's width.
-pub fn Format.has_code(self, code: u64) -> Bool { code >> (@width() - 1) <= 1 }
+pub fn Format.has_code(self, code: u64) -> Bool {
+  claim result == (code < if @is_signed { 2 * @unsigned_count() } else { @unsigned_count() })
+
+  code >> (@width() - 1) <= 1
+}
 
 // Returns the largest finite value.
 pub fn Format.largest(self) -> F64 { F64.from_bits(@magnitude_of(@largest_code())) }
@@ -37,6 +42,8 @@ pub fn Format.smallest(self) -> F64? {
 }
 
 inline fn Format.load(self, code: u64) -> F64 {
+  claim @stands_for(code, result)
+
   is_negative = code >= @sign_bit()
   unsigned = if is_negative { code - @sign_bit() } else { code }
   finite = @magnitude_of(min(unsigned, @largest_code()))
@@ -46,12 +53,16 @@ inline fn Format.load(self, code: u64) -> F64 {
 }
 
 inline fn Format.magnitude_of(self, code: u64) -> u64 {
+  proved require code <= @largest_code()
+  claim result < f64_infinity and f64_size(result) == @code_size(code)
+
   aligned = code <<% @dropped_bits()
 
   // A subnormal moves up until its first 1 is the leading one, or as far as an F64's exponent
   // allows.
   leading_zeros = max(f64_fraction_bits + 1 - aligned.bit_width(), 0)
   lift = min(leading_zeros, Int(@has_subnormals) * @field_offset())
+  proof lifted_code(self, code, aligned, lift)
   if code == 0 {
     0
   } else {
@@ -64,6 +75,8 @@ inline fn Format.sign_bit(self) -> u64 { u64(1) << (@exponent_bits + @fraction_b
 
 // Returns the code of the largest finite value. An infinity has the next one.
 inline fn Format.largest_code(self) -> u64 {
+  claim result == @finite_count() - 1
+
   reserved = (u64(@specials is :ieee) << @fraction_bits) + u64(@specials is :nan_only)
   @sign_bit() - 1 -% reserved
 }
