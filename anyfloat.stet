@@ -5,4 +5,4 @@ pub module
 
 part parts/format, parts/decoding, parts/encoding, parts/packing, parts/proposing
 part parts/meaning
-part proofs/decoding
+part proofs/decoding, proofs/encoding

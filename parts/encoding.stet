@@ -20,6 +20,9 @@ pub NoNan is Shown {
 
 // Returns the code for a value, and what that did to it.
 pub fn Format.encode(self, value: F64, rounding: Round = :half_even) -> Encoded fails NoNan {
+  claim fails == (value.is_nan() and not @has_nan())
+  claim if succeeds { @encodes_as(value, rounding, result.code, result.outcome) }
+
   if not @can_hold(value) { fail NoNan {} }
   stored = @store(value, rounding)
   Encoded { code: stored.code, outcome: stored.outcome() }
@@ -47,7 +50,15 @@ fn Stored.outcome(self) -> Outcome {
   if @is_rounded { :rounded } else { :exact }
 }
 
+spec fn Stored.has_one_outcome(self) -> Bool {
+  Int(@is_rounded) + Int(@has_vanished) + Int(@has_overflowed) <= 1
+}
+
 inline fn Format.store(self, value: F64, rounding: Round) -> Stored {
+  claim if @can_hold(value) { @encodes_as(value, rounding, result.code, result.outcome()) }
+  claim if @can_hold(value) { @has_code(result.code) }
+  claim result.has_one_outcome()
+
   is_negative = value.bits() >= f64_sign
   magnitude = value.bits() % f64_sign
   unsigned = @store_magnitude(magnitude, is_negative, rounding)
@@ -67,7 +78,15 @@ inline fn Format.store_magnitude(
   is_negative: Bool,
   rounding: Round,
 ) -> Stored {
+  proved require magnitude < f64_sign
+  claim if magnitude < f64_infinity {
+    @rounds_to(f64_size(magnitude), is_negative, rounding, result.code, result.outcome())
+  }
+
+  claim result.code <= @largest_code() + Int(@has_infinity()) and result.has_one_outcome()
+
   place = @locate(magnitude)
+  proof place_decides_rounding(self, f64_size(magnitude), place, is_negative, rounding)
   code = place.below + u64(place.rounds_outward(is_negative, rounding))
   if magnitude == f64_infinity {
     return Stored {
@@ -90,11 +109,24 @@ inline fn Format.store_magnitude(
 // on the code if `twice_past` is 0, and halfway if that equals `gap`.
 data Place { below: u64, twice_past: u64, gap: u64 }
 
+spec fn Format.is_place(self, size: Int, below: Int, twice_past: Int, gap: Int) -> Bool {
+  (low, high) = (@code_size(below), @code_size(below + 1))
+  low <= size < high
+    and (twice_past == 0) == (size == low)
+    and (twice_past < gap) == (2 * size < low + high)
+    and (twice_past > gap) == (2 * size > low + high)
+}
+
 inline fn Format.locate(self, magnitude: u64) -> Place {
+  proved require magnitude < f64_sign
+  claim @is_place(f64_size(magnitude), result.below, result.twice_past, result.gap)
+  claim result.below < f64_sign and result.twice_past < u64.max_value()
+
   // Without subnormals, there's a wide gap between 0 and the smallest value.
   smallest = u64(@field_offset()) * f64_leading_one + (u64(1) << @dropped_bits())
   if magnitude < smallest and not @has_subnormals {
     twice = magnitude + min(magnitude, f64_leading_one)
+    proof place_below_smallest(self, magnitude)
     return Place { below: 0, twice_past: twice, gap: smallest }
   }
 
@@ -107,6 +139,8 @@ inline fn Format.locate(self, magnitude: u64) -> Place {
   // A shift of 63 already leaves less than half of the smallest code, as any longer one would.
   shift = min(@dropped_bits() + @field_offset() - taken, 63)
   gap = u64(1) << shift
+  proof shift_is_division(long_code, shift)
+  proof place_by_division(self, magnitude, taken, shift)
   Place { below: long_code >> shift, twice_past: 2 * (long_code & (gap - 1)), gap }
 }
 

@@ -59,3 +59,74 @@ pub spec fn Format.stands_for(self, code: Int, value: F64) -> Bool {
     value.is_nan()
   }
 }
+
+// Whether a size is rounded to something beyond this code.
+pub spec fn Format.goes_past(
+  self,
+  code: Int,
+  size: Int,
+  is_negative: Bool,
+  rounding: Round,
+) -> Bool {
+  opaque
+
+  (low, high) = (@code_size(code), @code_size(code + 1))
+  match rounding {
+    :up => size > low
+    :down => size >= high
+    :ceiling => if is_negative { size >= high } else { size > low }
+    :floor => if is_negative { size > low } else { size >= high }
+    :half_up => 2 * size >= low + high
+    :half_down => 2 * size > low + high
+    :half_even => 2 * size > low + high or 2 * size == low + high and code % 2 == 1
+  }
+}
+
+// Whether a finite size gets this code without a sign, and this outcome.
+pub spec fn Format.rounds_to(
+  self,
+  size: Int,
+  is_negative: Bool,
+  rounding: Round,
+  code: Int,
+  outcome: Outcome,
+) -> Bool {
+  largest = @finite_count() - 1
+  if @goes_past(largest, size, is_negative, rounding) {
+    is_toward_zero = rounding == :down or rounding == if is_negative { :ceiling } else { :floor }
+    is_infinite = @specials is :ieee and not is_toward_zero
+    return outcome == :overflowed and code == largest + Int(is_infinite)
+  }
+
+  0 <= code <= largest
+    and (code == 0 or @goes_past(code - 1, size, is_negative, rounding))
+    and not @goes_past(code, size, is_negative, rounding)
+    and outcome
+      == if size == @code_size(code) { :exact } else if code == 0 { :vanished } else { :rounded }
+}
+
+pub spec fn Format.encodes_as(
+  self,
+  value: F64,
+  rounding: Round,
+  code: Int,
+  outcome: Outcome,
+) -> Bool {
+  if value.is_nan() {
+    return outcome == :exact and code < @unsigned_count() and @stands_for(code, value)
+  }
+
+  is_negative = has_minus(value)
+  if is_negative and not @is_signed {
+    return code == 0 and outcome == if value == 0.0 { :exact } else { :overflowed }
+  }
+
+  unsigned = if is_negative { code - @unsigned_count() } else { code }
+  if value.is_finite() {
+    @rounds_to(size_of(value), is_negative, rounding, unsigned, outcome)
+  } else if @specials is :ieee {
+    unsigned == @finite_count() and outcome == :exact
+  } else {
+    unsigned == @finite_count() - 1 and outcome == :overflowed
+  }
+}
