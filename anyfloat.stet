@@ -4,5 +4,5 @@
 pub module
 
 part parts/format, parts/decoding, parts/encoding, parts/packing, parts/proposing
-part parts/meaning
-part proofs/decoding, proofs/encoding
+part parts/meaning, parts/laws
+part proofs/decoding, proofs/encoding, proofs/order

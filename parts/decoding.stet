@@ -34,10 +34,20 @@ pub fn Format.has_code(self, code: u64) -> Bool {
 }
 
 // Returns the largest finite value.
-pub fn Format.largest(self) -> F64 { F64.from_bits(@magnitude_of(@largest_code())) }
+pub fn Format.largest(self) -> F64 {
+  claim @stands_for(@finite_count() - 1, result)
+
+  F64.from_bits(@magnitude_of(@largest_code()))
+}
 
 // Returns the smallest value above 0. Only a format that has just 0 and one special has none.
 pub fn Format.smallest(self) -> F64? {
+  claim if result is some(value) {
+    @finite_count() > 1 and @stands_for(1, value)
+  } else {
+    @finite_count() == 1
+  }
+
   if @largest_code() == 0 { none } else { F64.from_bits(@magnitude_of(1)) }
 }
 

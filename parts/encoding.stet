@@ -30,6 +30,9 @@ pub fn Format.encode(self, value: F64, rounding: Round = :half_even) -> Encoded 
 
 // Returns what a value becomes when it's encoded and then decoded.
 pub fn Format.round(self, value: F64, rounding: Round = :half_even) -> F64 fails NoNan {
+  claim fails == (value.is_nan() and not @has_nan())
+  claim if succeeds { @stands_for(@encode(value, rounding).code, result) }
+
   @decode(@encode(value, rounding).code)
 }
 

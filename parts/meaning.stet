@@ -7,7 +7,17 @@ part of anyfloat
 
 pub spec fn has_minus(value: F64) -> Bool { value.bits() >= 1 << 63 }
 
-pub spec fn size_of(value: F64) -> Int { f64_size(value.bits() % (1 << 63)) }
+pub spec fn magnitude_bits(value: F64) -> Int { value.bits() % (1 << 63) }
+
+pub spec fn size_of(value: F64) -> Int { f64_size(magnitude_bits(value)) }
+
+pub spec fn signed_size(value: F64) -> Int {
+  if has_minus(value) { -size_of(value) } else { size_of(value) }
+}
+
+pub spec fn distance(a: F64, b: F64) -> Int {
+  max(signed_size(a) - signed_size(b), signed_size(b) - signed_size(a))
+}
 
 // The size of an F64, from its bits without the sign, as IEEE 754 defines it.
 pub spec fn f64_size(magnitude: Int) -> Int {

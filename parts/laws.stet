@@ -1,0 +1,79 @@
+// The rules that take more than one call to state. Each holds for every format and rounding.
+
+part of anyfloat
+
+pub proof fn finite_codes_survive(format: Format, code: u64, rounding: Round) {
+  require format.has_code(code), format.decode(code).is_finite()
+  claim format.encode(format.decode(code), rounding) == Encoded { code, outcome: :exact }
+
+  value = format.decode(code)
+  encoded = format.encode(value, rounding)
+  own_size_is_kept(
+    format,
+    format.without_sign(code),
+    has_minus(value),
+    rounding,
+    format.without_sign(encoded.code),
+    encoded.outcome,
+  )
+}
+
+pub proof fn rounding_keeps_order(format: Format, low: F64, high: F64, rounding: Round) {
+  require low <= high
+  claim format.round(low, rounding) <= format.round(high, rounding)
+
+  (a, b) = (format.encode(low, rounding), format.encode(high, rounding))
+  encodings_keep_order(format, low, high, rounding, a, b)
+  decodings_keep_order(
+    format,
+    a.code,
+    b.code,
+    format.round(low, rounding),
+    format.round(high, rounding),
+  )
+}
+
+// The report can be trusted: a value is called exact just when it comes back.
+pub proof fn exact_means_unchanged(format: Format, value: F64, rounding: Round) {
+  require not value.is_nan()
+  claim (format.encode(value, rounding).outcome == :exact)
+    == (format.round(value, rounding) == value)
+
+  encoded = format.encode(value, rounding)
+  stored = format.round(value, rounding)
+  f64_size_rises(magnitude_bits(value), magnitude_bits(stored))
+  goes_past_bounds(format, format.largest_code(), size_of(value), has_minus(value), rounding)
+  zero_has_no_size(format)
+  f64_size_rises(0, magnitude_bits(stored))
+}
+
+// Whatever `goes_past` says, a value that's in range must never be rounded the wrong way, or past
+// one of the format's values, or to one that's farther than another when the nearest was asked for.
+pub proof fn rounding_does_no_harm(format: Format, value: F64, rounding: Round, other_code: u64) {
+  spec stored = format.round(value, rounding)
+  spec other = format.decode(other_code)
+
+  require value.abs() <= format.largest(), format.is_signed or value >= 0.0
+  require format.has_code(other_code), other.is_finite()
+
+  claim stored.is_finite() and not (value <= other < stored) and not (stored < other <= value)
+  claim match rounding {
+    :floor => stored <= value
+    :ceiling => stored >= value
+    :down => stored.abs() <= value.abs()
+    :up => stored.abs() >= value.abs()
+    :half_even | :half_up | :half_down => distance(stored, value) <= distance(other, value)
+  }
+
+  encoded = format.encode(value, rounding)
+  (code, other_unsigned) = (format.without_sign(encoded.code), format.without_sign(other_code))
+  zero_has_no_size(format)
+  f64_size_rises(magnitude_bits(format.largest()), magnitude_bits(value))
+  goes_past_bounds(format, format.largest_code(), size_of(value), has_minus(value), rounding)
+  prove format.rounds_to(size_of(value), has_minus(value), rounding, code, encoded.outcome)
+  rounded_size_is_closest(format, size_of(value), has_minus(value), rounding, code, other_unsigned)
+  rounded_size_is_closest(format, size_of(value), has_minus(value), rounding, code, 0)
+  sizes_are_in_order(value, other)
+  sizes_are_in_order(value, stored)
+  sizes_are_in_order(stored, other)
+}
