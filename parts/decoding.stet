@@ -53,6 +53,7 @@ pub fn Format.smallest(self) -> F64? {
 
 inline fn Format.load(self, code: u64) -> F64 {
   claim @stands_for(code, result)
+  claim never panics
 
   is_negative = code >= @sign_bit()
   unsigned = if is_negative { code - @sign_bit() } else { code }

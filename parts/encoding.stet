@@ -61,6 +61,7 @@ inline fn Format.store(self, value: F64, rounding: Round) -> Stored {
   claim if @can_hold(value) { @encodes_as(value, rounding, result.code, result.outcome()) }
   claim if @can_hold(value) { @has_code(result.code) }
   claim result.has_one_outcome()
+  claim never panics
 
   is_negative = value.bits() >= f64_sign
   magnitude = value.bits() % f64_sign

@@ -77,3 +77,19 @@ pub proof fn rounding_does_no_harm(format: Format, value: F64, rounding: Round, 
   sizes_are_in_order(value, stored)
   sizes_are_in_order(stored, other)
 }
+
+pub proof fn unpacking_gives_rounded_values(
+  format: Format,
+  values: [F64],
+  rounding: Round,
+  index: Int,
+) {
+  require 0 <= index < values.size, format.has_nan() or not values.any(value => value.is_nan())
+  claim identical(
+    format.pack(values, rounding).0.unpack()[index],
+    format.round(values[index], rounding),
+  )
+
+  unpacked = format.pack(values, rounding).0.unpack()[index]
+  f64_size_rises(magnitude_bits(unpacked), magnitude_bits(format.round(values[index], rounding)))
+}

@@ -3,7 +3,7 @@
 part of anyfloat
 
 import cpu/simd512
-import ./fields
+import ../fields
 
 // A block's codes stay in the cache between being encoded and being written.
 const block_size = 256
@@ -16,12 +16,34 @@ pub type Packed {
   pub readonly bytes: List<u8>,
 } where bytes.size == format.packed_size(count)
 
+pub spec fn Packed.code_at(self, index: Int) -> Int {
+  fields.field_at(@bytes, @format.width(), index)
+}
+
 // How many values had each Outcome. Each is counted once, so these add up to the array's size.
 pub data Report { exact: Size = 0, rounded: Size = 0, vanished: Size = 0, overflowed: Size = 0 }
 
 pub Report is Shown {
   fn text(self) -> Text {
     "{@exact} exact, {@rounded} rounded, {@vanished} vanished, {@overflowed} overflowed"
+  }
+}
+
+// `pack` claims that this is the outcome that `encodes_as` calls for.
+pub spec fn Format.outcome_of(self, value: F64, rounding: Round) -> Outcome {
+  @store(value, rounding).outcome()
+}
+
+pub spec fn Format.tally(self, values: [F64], rounding: Round, outcome: Outcome) -> Int {
+  values.count(value => @outcome_of(value, rounding) == outcome)
+}
+
+pub spec fn Report.count_of(self, outcome: Outcome) -> Int {
+  match outcome {
+    :exact => @exact
+    :rounded => @rounded
+    :vanished => @vanished
+    :overflowed => @overflowed
   }
 }
 
@@ -45,18 +67,44 @@ pub fn Format.packed_size(self, count: Size) -> Int { fields.byte_count(@width()
 
 pub fn Format.pack(self, values: [F64], rounding: Round = :half_even) -> (Packed, Report)
     fails NanAt {
+  claim fails == (not @has_nan() and values.any(value => value.is_nan()))
+  claim if succeeds {
+    (packed, report) = result
+    packed.format == self
+      and packed.count == values.size
+      and (every i, value in values {
+        packed.code_at(i) == @encode(value, rounding).code
+          and @outcome_of(value, rounding) == @encode(value, rounding).outcome
+      })
+      and every outcome: Outcome {
+        report.count_of(outcome) == @tally(values, rounding, outcome)
+      }
+  }
+
   if not @has_nan() and values.find_where(value => value.is_nan()) is some(index) {
     fail NanAt { index }
   }
 
   var writer = fields.Writer(@width(), values.size), report = Report {}
   var codes = [u64(0); block_size]
-  for start in 0..values.size by block_size {
-    block = values[start..min(start + block_size, values.size)]
+  while writer.count < values.size {
+    invariant writer.width == @width() and writer.capacity == values.size
+    invariant every i in 0..writer.count {
+      writer.field_at(i) == @store(values[i], rounding).code % pow2(@width())
+    }
+
+    invariant every outcome: Outcome {
+      report.count_of(outcome) == @tally(values[..writer.count], rounding, outcome)
+    }
+
+    decreases values.size - writer.count
+
+    block = values[writer.count..min(writer.count + block_size, values.size)]
     @store_block(block, rounding, edit codes[..block.size], edit report)
     writer.write(codes[..block.size])
   }
 
+  proof codes_fit_width(self)
   (Packed { format: self, count: values.size, bytes: writer.finish() }, report)
 }
 
@@ -68,10 +116,20 @@ simd fn Format.store_block(
   edit report: Report,
 ) {
   require codes.size == values.size
+  claim every i, value in values { codes[i] == @store(value, rounding).code }
+  claim every outcome: Outcome {
+    report.count_of(outcome) == (old report).count_of(outcome) + @tally(values, rounding, outcome)
+  }
 
   simd512.enable()
   var rounded = 0, vanished = 0, overflowed = 0
   for i, value in values {
+    invariant every k in 0..i { codes[k] == @store(values[k], rounding).code }
+    invariant rounded == @tally(values[..i], rounding, :rounded)
+    invariant vanished == @tally(values[..i], rounding, :vanished)
+    invariant overflowed == @tally(values[..i], rounding, :overflowed)
+    invariant i - rounded - vanished - overflowed == @tally(values[..i], rounding, :exact)
+
     stored = @store(value, rounding)
     codes[i] = stored.code
     rounded += Int(stored.is_rounded)
@@ -87,6 +145,11 @@ simd fn Format.store_block(
 
 // Takes back the bytes of a Packed, as from a file. The padding isn't looked at.
 pub fn Packed.new(format: Format, count: Size, take bytes: List<u8>) -> Packed fails WrongSize {
+  claim fails == (bytes.size != format.packed_size(count))
+  claim if succeeds {
+    result.format == format and result.count == count and result.bytes == bytes
+  }
+
   expected = format.packed_size(count)
   if bytes.size != expected { fail WrongSize { expected, found: bytes.size } }
   Packed { format, count, bytes }
@@ -94,14 +157,25 @@ pub fn Packed.new(format: Format, count: Size, take bytes: List<u8>) -> Packed f
 
 // Returns one value, without unpacking the others.
 pub fn Packed.get(self, index: Int) -> F64? {
+  claim (result is not none) == (0 <= index < @count)
+  claim if result is some(value) { @format.stands_for(@code_at(index), value) }
+
   if index < 0 or index >= @count { return none }
   @format.load(fields.read(@bytes, @format.width(), index))
 }
 
 pub fn Packed.unpack(self) -> List<F64> {
+  claim result.size == @count
+  claim every i, value in result { @format.stands_for(@code_at(i), value) }
+
   var values = List<F64>(), codes = [u64(0); block_size]
   values.reserve(@count)
-  for start in 0..@count by block_size {
+  while values.size < @count {
+    invariant values.size <= @count
+    invariant every i, value in values { @format.stands_for(@code_at(i), value) }
+    decreases @count - values.size
+
+    start = values.size
     size = min(block_size, @count - start)
     for i in 0..size { codes[i] = fields.read(@bytes, @format.width(), start + i) }
     @format.load_block(codes[..size], edit values)
@@ -111,6 +185,12 @@ pub fn Packed.unpack(self) -> List<F64> {
 }
 
 simd fn Format.load_block(self, codes: [u64], edit values: List<F64>) {
+  claim values.size == old values.size + codes.size
+  claim every i in 0..old values.size { identical(values[i], (old values)[i]) }
+  claim every i in old values.size..values.size {
+    @stands_for(codes[i - old values.size], values[i])
+  }
+
   simd512.enable()
   for code in codes { values.push(@load(code)) }
 }

@@ -205,3 +205,11 @@ proof fn place_decides_rounding(
   code_size_rises(format, format.largest_code(), place.below + 1)
   code_size_rises(format, place.below, format.largest_code() + 1)
 }
+
+proof fn codes_fit_width(format: Format) {
+  claim every code: u64 {
+    if format.has_code(code) { code % pow2(format.width()) == code }
+  }
+
+  pow2_is_shift(format.width())
+}
