@@ -5,4 +5,4 @@ pub module
 
 part parts/format, parts/decoding, parts/encoding, parts/packing, parts/proposing
 part parts/meaning, parts/laws
-part proofs/decoding, proofs/encoding, proofs/order
+part proofs/decoding, proofs/encoding, proofs/order, proofs/proposing

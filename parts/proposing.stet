@@ -27,10 +27,22 @@ pub fn Format.meets(
   tolerance: Tolerance,
   rounding: Round = :half_even,
 ) -> Bool {
+  claim result == every value in values {
+    (@has_nan() or not value.is_nan()) and tolerance.allows(value, @round(value, rounding))
+  }
+
+  claim result == every value in values { @keeps(value, tolerance, rounding) }
+
   @first_miss(values, tolerance, rounding) is none
 }
 
 simd fn Format.first_miss(self, values: [F64], tolerance: Tolerance, rounding: Round) -> Size? {
+  claim if result is some(index) {
+    index < values.size and not @keeps(values[index], tolerance, rounding)
+  } else {
+    every value in values { @keeps(value, tolerance, rounding) }
+  }
+
   simd512.enable()
   for index, value in values {
     if not @keeps(value, tolerance, rounding) { return index }
@@ -47,24 +59,59 @@ inline fn Format.keeps(self, value: F64, tolerance: Tolerance, rounding: Round) 
 // the fewest exponent bits, then IEEE 754's specials and subnormals if it can, and then the bias
 // that's nearest to the standard one.
 pub fn propose(values: [F64], tolerance: Tolerance, rounding: Round = :half_even) -> Format {
+  claim result.meets(values, tolerance, rounding)
+  claim every other: Format {
+    if other.width() < result.width() { not other.meets(values, tolerance, rounding) }
+  }
+
   demand = Demand(values, tolerance, rounding)
   var hard = HardValues {}
   for width in 1..64 {
-    for shape in shapes_of(width) {
+    invariant hard.are_in(demand)
+    invariant every other: Format {
+      if other.width() < width { not demand.is_met_by(other) }
+    }
+
+    shapes = shapes_of(width)
+    for tried, shape in shapes {
+      invariant hard.are_in(demand)
+      invariant every other: Format {
+        if shapes[..tried].has(other.shape()) { not demand.is_met_by(other) }
+      }
+
       if find_bias(shape, demand, edit hard) is some(format) { return format }
     }
   }
 
+  proof binary64_meets_any(demand)
   binary64  // This holds every F64 exactly.
 }
 
 // `largest` and `smallest` are the extremes, by size, of the finite values that can't be stored
 // as 0.
-data Demand { values: [F64], tolerance: Tolerance, rounding: Round, largest: F64?, smallest: F64? }
+type Demand { values: [F64], tolerance: Tolerance, rounding: Round, largest: F64?, smallest: F64? }
+  claim is_extreme(@largest, @values, @tolerance) and is_extreme(@smallest, @values, @tolerance)
+
+spec fn Demand.is_met_by(self, format: Format) -> Bool {
+  every value in @values { format.keeps(value, @tolerance, @rounding) }
+}
+
+spec fn is_extreme(extreme: F64?, values: [F64], tolerance: Tolerance) -> Bool {
+  value = extreme else return true
+  value.is_finite()
+    and not tolerance.allows(value, 0.0)
+    and any other in values { identical(other, value) }
+}
 
 fn Demand.new(values: [F64], tolerance: Tolerance, rounding: Round) -> Demand {
+  claim identical(result.values, values)
+    and identical(result.tolerance, tolerance)
+    and result.rounding == rounding
+
   var largest: F64? = none, smallest: F64? = none
   for value in values {
+    invariant is_extreme(largest, values, tolerance) and is_extreme(smallest, values, tolerance)
+
     if not value.is_finite() or tolerance.allows(value, 0.0) { continue }
     if largest is not some(best) or value.abs() > best.abs() { largest = value }
     if smallest is not some(best) or value.abs() < best.abs() { smallest = value }
@@ -75,16 +122,34 @@ fn Demand.new(values: [F64], tolerance: Tolerance, rounding: Round) -> Demand {
 
 // Returns whether the format's range ends too far below a value. A higher bias only lowers it.
 fn Demand.ends_too_low(self, format: Format) -> Bool {
+  claim if result {
+    every other: Format {
+      if other.shape() == format.shape() and other.bias >= format.bias { not @is_met_by(other) }
+    }
+  }
+
   value = @largest else return false
   limit = format.largest()
-  limit < value.abs() and not @tolerance.allows(value, limit.copysign(value))
+  proof higher_biases_miss_too(format, value, @tolerance, @rounding)
+  limit < value.abs() and not @tolerance.allows(value, with_sign_of(value, limit))
 }
 
 // Returns whether the format's range starts too far above a value. A lower bias only raises it.
 fn Demand.starts_too_high(self, format: Format) -> Bool {
+  claim if result {
+    every other: Format {
+      if other.shape() == format.shape() and other.bias <= format.bias { not @is_met_by(other) }
+    }
+  }
+
   value = @smallest else return false
   limit = format.smallest() else return false
-  limit > value.abs() and not @tolerance.allows(value, limit.copysign(value))
+  proof lower_biases_miss_too(format, limit, value, @tolerance, @rounding)
+  limit > value.abs() and not @tolerance.allows(value, with_sign_of(value, limit))
+}
+
+fn with_sign_of(value: F64, size: F64) -> F64 {
+  if value < 0.0 { -size } else { size }
 }
 
 // A format, apart from its bias.
@@ -96,7 +161,21 @@ data Shape {
   has_subnormals: Bool,
 }
 
+spec fn Format.shape(self) -> Shape {
+  Shape {
+    is_signed: @is_signed,
+    exponent_bits: @exponent_bits,
+    fraction_bits: @fraction_bits,
+    specials: @specials,
+    has_subnormals: @has_subnormals,
+  }
+}
+
+spec fn Shape.width(self) -> Int { Int(@is_signed) + @exponent_bits + @fraction_bits }
+
 fn Shape.with_bias(self, bias: Bias) -> Format {
+  require lowest_bias(@exponent_bits, @specials) <= bias <= highest_bias(@has_subnormals)
+
   Format {
     is_signed: @is_signed,
     exponent_bits: @exponent_bits,
@@ -109,32 +188,68 @@ fn Shape.with_bias(self, bias: Bias) -> Format {
 
 // Lists the shapes of a width, in the order that they're preferred.
 fn shapes_of(width: Width) -> List<Shape> {
+  claim every shape: Shape { result.has(shape) == (shape.width() == width) }
+
   var shapes = List<Shape>()
-  for exponent_bits in 1..=max_exponent_bits {
-    for specials in Specials.all {
-      for has_subnormals in [true, false] {
-        for is_signed in [true, false] {
-          fraction_bits = FractionBits.of(width - exponent_bits - Int(is_signed)) else continue
-          shapes.push(Shape { is_signed, exponent_bits, fraction_bits, specials, has_subnormals })
-        }
-      }
+  for exponent_bits in 1..max_exponent_bits + 1 {
+    invariant every shape: Shape {
+      shapes.has(shape) == (shape.width() == width and shape.exponent_bits < exponent_bits)
     }
+
+    shapes.append(shapes_with(width, exponent_bits, :ieee))
+    shapes.append(shapes_with(width, exponent_bits, :nan_only))
+    shapes.append(shapes_with(width, exponent_bits, :finite))
   }
 
   shapes
 }
 
+fn shapes_with(width: Width, exponent_bits: ExponentBits, specials: Specials) -> List<Shape> {
+  claim every shape: Shape {
+    result.has(shape)
+      == (shape.width() == width
+        and shape.exponent_bits == exponent_bits
+        and shape.specials == specials)
+  }
+
+  [(true, true), (true, false), (false, true), (false, false)].filter_map(
+    ((has_subnormals, is_signed)) => {
+      fraction_bits = try FractionBits.of(width - exponent_bits - Int(is_signed))
+      Shape { is_signed, exponent_bits, fraction_bits, specials, has_subnormals }
+    }
+  )
+}
+
+// Whether no format of this shape meets the demand with a bias from `low` up to, but not at, `end`.
+spec fn Demand.rules_out(self, shape: Shape, low: Int, end: Int) -> Bool {
+  every format: Format {
+    if format.shape() == shape and low <= format.bias < end { not @is_met_by(format) }
+  }
+}
+
 // The biases that work are consecutive, so the first one found is the nearest to the standard one.
 fn find_bias(shape: Shape, demand: Demand, edit hard: HardValues) -> Format? {
+  proved require hard.are_in(demand)
+  claim hard.are_in(demand)
+  claim if result is some(format) {
+    format.shape() == shape and demand.is_met_by(format)
+  } else {
+    demand.rules_out(shape, low: -max_exponent, end: max_exponent + 1)
+  }
+
   (low, end) = possible_biases(shape, demand)
   if low >= end { return none }
 
   start = Int(standard_bias(shape.exponent_bits)).clamp(low, end)
   for bias in start..end {
+    invariant hard.are_in(demand) and demand.rules_out(shape, start, bias)
+
     if hard.passes(shape.with_bias(bias), demand) { return shape.with_bias(bias) }
   }
 
   for bias in reverse low..start {
+    invariant hard.are_in(demand) and demand.rules_out(shape, bias, end)
+
     if hard.passes(shape.with_bias(bias), demand) { return shape.with_bias(bias) }
   }
 
@@ -143,17 +258,26 @@ fn find_bias(shape: Shape, demand: Demand, edit hard: HardValues) -> Format? {
 
 // Returns the first bias that's worth trying, and the one after the last, by two binary searches.
 fn possible_biases(shape: Shape, demand: Demand) -> (Int, Int) {
+  claim result.0 >= lowest_bias(shape.exponent_bits, shape.specials)
+    and result.1 <= highest_bias(shape.has_subnormals) + 1
+  claim demand.rules_out(shape, -max_exponent, result.0)
+    and demand.rules_out(shape, result.1, max_exponent + 1)
+
   var low = lowest_bias(shape.exponent_bits, shape.specials)
   var end = highest_bias(shape.has_subnormals) + 1
 
   var searched = low
   while searched < end {
+    invariant demand.rules_out(shape, end, max_exponent + 1)
+
     bias = searched + (end - searched) / 2
     if demand.ends_too_low(shape.with_bias(bias)) { end = bias } else { searched = bias + 1 }
   }
 
   searched = end
   while low < searched {
+    invariant demand.rules_out(shape, -max_exponent, low)
+
     bias = low + (searched - low) / 2
     if demand.starts_too_high(shape.with_bias(bias)) { low = bias + 1 } else { searched = bias }
   }
@@ -164,8 +288,15 @@ fn possible_biases(shape: Shape, demand: Demand) -> (Int, Int) {
 // The positions of the values that have ruled out a format, in the order that they were found.
 type HardValues { indexes: List<Size> = [] }
 
+spec fn HardValues.are_in(self, demand: Demand) -> Bool {
+  every index in @indexes { index < demand.values.size }
+}
+
 // Returns whether the format meets the demand, and remembers a value that shows it doesn't.
 fn HardValues.passes(edit self, format: Format, demand: Demand) -> Bool {
+  proved require @are_in(demand)
+  claim @are_in(demand) and result == demand.is_met_by(format)
+
   Demand { values, tolerance, rounding, .. } = demand
   for index in reverse @indexes {
     if not format.keeps(values[index], tolerance, rounding) { return false }

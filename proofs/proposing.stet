@@ -1,0 +1,134 @@
+// Lemmas that show that the search skips no format that could meet the tolerance.
+
+part of anyfloat
+
+proof fn higher_bias_is_smaller(format: Format, other: Format, code: Int) {
+  require other.shape() == format.shape(), other.bias >= format.bias, code >= 0
+  claim other.code_size(code) <= format.code_size(code)
+
+  one = pow2(format.fraction_bits)
+  (field, fraction) = (code / one, code % one)
+  is_subnormal = field == 0 and (format.has_subnormals or fraction == 0)
+  scale = (if is_subnormal { 1 } else { field }) - format.fraction_bits + 1074
+  pow2_grows(scale - other.bias, scale - format.bias)
+  mul_monotonic(
+    pow2(scale - other.bias),
+    pow2(scale - format.bias),
+    if is_subnormal { fraction } else { one + fraction },
+  )
+  unfold format.code_size(code)
+  unfold other.code_size(code)
+}
+
+proof fn nearer_is_allowed(tolerance: Tolerance, value: F64, near: F64, far: F64) {
+  require value.is_finite(), far <= near <= value or value <= near <= far
+  claim if tolerance.allows(value, far) { tolerance.allows(value, near) }
+}
+
+// A finite value of a format is 0, or else lies between the sizes of its first and last codes.
+proof fn stored_size_is_in_range(format: Format, code: u64) {
+  spec value = format.load(code)
+
+  require value.is_finite()
+
+  claim size_of(value) <= format.code_size(format.largest_code())
+  claim value == 0.0 or size_of(value) >= format.code_size(1)
+
+  zero_has_no_size(format)
+  sizes_are_in_order(value, 0.0)
+  code_size_rises(format, format.largest_code(), format.without_sign(code))
+  code_size_rises(format, format.without_sign(code), 1)
+}
+
+proof fn higher_biases_miss_too(format: Format, value: F64, tolerance: Tolerance, rounding: Round) {
+  spec limit = format.largest()
+
+  require value.is_finite()
+
+  claim every other: Format {
+    if other.shape() == format.shape()
+        and other.bias >= format.bias
+        and limit < value.abs()
+        and other.keeps(value, tolerance, rounding) {
+      tolerance.allows(value, with_sign_of(value, limit))
+    }
+  } by {
+    code = other.store(value, rounding).code
+    stored_size_is_in_range(other, code)
+    higher_bias_is_smaller(format, other, other.largest_code())
+    sizes_are_in_order(other.load(code), limit)
+    prove other.load(code).abs() <= limit
+    nearer_is_allowed(tolerance, value, with_sign_of(value, limit), other.load(code))
+  }
+}
+
+proof fn lower_biases_miss_too(
+  format: Format,
+  limit: F64,
+  value: F64,
+  tolerance: Tolerance,
+  rounding: Round,
+) {
+  require format.finite_count() > 1, format.stands_for(1, limit)
+  require value.is_finite(), not tolerance.allows(value, 0.0)
+  claim every other: Format {
+    if other.shape() == format.shape()
+        and other.bias <= format.bias
+        and limit > value.abs()
+        and other.keeps(value, tolerance, rounding) {
+      tolerance.allows(value, with_sign_of(value, limit))
+    }
+  } by {
+    code = other.store(value, rounding).code
+    stored = other.load(code)
+    stored_size_is_in_range(other, code)
+    higher_bias_is_smaller(other, format, 1)
+    sizes_are_in_order(stored, limit)
+    if stored <= 0.0 <= value or value <= 0.0 <= stored {
+      nearer_is_allowed(tolerance, value, 0.0, stored)
+    } else {
+      prove stored.abs() >= limit
+      nearer_is_allowed(tolerance, value, with_sign_of(value, limit), stored)
+    }
+  }
+}
+
+proof fn binary64_keeps_any(value: F64, tolerance: Tolerance, rounding: Round) {
+  claim binary64.keeps(value, tolerance, rounding)
+
+  code = binary64.store(value, rounding).code
+  stored = binary64.load(code)
+  if value.is_finite() {
+    magnitude = magnitude_bits(value)
+    pow2_is_shift(52)
+    prove binary64.code_size(magnitude) == size_of(value) by {
+      if magnitude < f64_leading_one {
+        subnormal_code_size(binary64, magnitude)
+        f64_size_is_linear(magnitude, 0)
+      } else {
+        normal_code_size(binary64, magnitude)
+      }
+    }
+
+    own_size_is_kept(
+      binary64,
+      magnitude,
+      has_minus(value),
+      rounding,
+      binary64.without_sign(code),
+      binary64.outcome_of(value, rounding),
+    )
+    f64_size_rises(magnitude, magnitude_bits(stored))
+    prove identical(stored, value)
+  }
+}
+
+proof fn binary64_meets_any(demand: Demand) {
+  claim demand.is_met_by(binary64)
+
+  prove every value in demand.values {
+    binary64.keeps(value, demand.tolerance, demand.rounding)
+  } by {
+    binary64_keeps_any(value, demand.tolerance, demand.rounding)
+  }
+}
