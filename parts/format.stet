@@ -87,6 +87,8 @@ fn standard(
   fraction_bits: FractionBits,
   specials: Specials,
 ) -> Format {
+  require exponent_bits < max_exponent_bits or specials is :ieee
+
   bias = standard_bias(exponent_bits)
   Format { is_signed: true, exponent_bits, fraction_bits, bias, specials, has_subnormals: true }
 }

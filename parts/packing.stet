@@ -38,6 +38,8 @@ pub spec fn Format.tally(self, values: [F64], rounding: Round, outcome: Outcome)
   values.count(value => @outcome_of(value, rounding) == outcome)
 }
 
+pub spec fn Report.total(self) -> Int { @exact + @rounded + @vanished + @overflowed }
+
 pub spec fn Report.count_of(self, outcome: Outcome) -> Int {
   match outcome {
     :exact => @exact
@@ -68,6 +70,8 @@ pub fn Format.packed_size(self, count: Size) -> Int { fields.byte_count(@width()
 pub fn Format.pack(self, values: [F64], rounding: Round = :half_even) -> (Packed, Report)
     fails NanAt {
   claim fails == (not @has_nan() and values.any(value => value.is_nan()))
+  claim terminates
+  claim if succeeds { result.1.total() == values.size }
   claim if succeeds {
     (packed, report) = result
     packed.format == self
@@ -89,6 +93,7 @@ pub fn Format.pack(self, values: [F64], rounding: Round = :half_even) -> (Packed
   var codes = [u64(0); block_size]
   while writer.count < values.size {
     invariant writer.width == @width() and writer.capacity == values.size
+    invariant report.total() == writer.count
     invariant every i in 0..writer.count {
       writer.field_at(i) == @store(values[i], rounding).code % pow2(@width())
     }
@@ -116,6 +121,8 @@ simd fn Format.store_block(
   edit report: Report,
 ) {
   require codes.size == values.size
+  proved require report.total() + values.size <= 1 << 56
+  claim report.total() == (old report).total() + values.size
   claim every i, value in values { codes[i] == @store(value, rounding).code }
   claim every outcome: Outcome {
     report.count_of(outcome) == (old report).count_of(outcome) + @tally(values, rounding, outcome)
@@ -165,6 +172,7 @@ pub fn Packed.get(self, index: Int) -> F64? {
 }
 
 pub fn Packed.unpack(self) -> List<F64> {
+  claim terminates
   claim result.size == @count
   claim every i, value in result { @format.stands_for(@code_at(i), value) }
 

@@ -59,6 +59,7 @@ inline fn Format.keeps(self, value: F64, tolerance: Tolerance, rounding: Round) 
 // the fewest exponent bits, then IEEE 754's specials and subnormals if it can, and then the bias
 // that's nearest to the standard one.
 pub fn propose(values: [F64], tolerance: Tolerance, rounding: Round = :half_even) -> Format {
+  claim terminates
   claim result.meets(values, tolerance, rounding)
   claim every other: Format {
     if other.width() < result.width() { not other.meets(values, tolerance, rounding) }
