@@ -55,6 +55,14 @@ pub fn Format.new(
   specials: Specials = :ieee,
   has_subnormals: Bool = true,
 ) -> Format fails Unsupported {
+  claim succeeds
+    == (1 <= exponent_bits <= 11 and 0 <= fraction_bits <= 52 and {
+      chosen_bias = bias else (1 << (exponent_bits - 1)) - 1
+      lowest_field = Int(has_subnormals)
+      highest_field = (1 << exponent_bits) - 1 - Int(specials is :ieee)
+      lowest_field - chosen_bias >= -1022 and highest_field - chosen_bias <= 1023
+    })
+
   exponent = ExponentBits.of(exponent_bits) else fail :exponent_bits(exponent_bits)
   fraction = FractionBits.of(fraction_bits) else fail :fraction_bits(fraction_bits)
   chosen = bias else standard_bias(exponent)
@@ -111,6 +119,9 @@ pub fn Format.width(self) -> Width { Int(@is_signed) + @exponent_bits + @fractio
 pub fn Format.has_infinity(self) -> Bool { @specials is :ieee }
 
 pub fn Format.has_nan(self) -> Bool {
+  // There's a NaN just when a code is left over for one.
+  claim result == (@finite_count() + Int(@specials is :ieee) < @unsigned_count())
+
   match @specials {
     :ieee => @fraction_bits > 0
     :nan_only => true

@@ -14,6 +14,15 @@ pub data Tolerance { relative: Margin = 0.0, absolute: Margin = 0.0 }
 
 // Whatever the margins, an infinity or a NaN has to stay what it is, and so does a finite number.
 pub inline fn Tolerance.allows(self, original: F64, stored: F64) -> Bool {
+  spec miss = (stored - original).abs()
+
+  claim result
+    == if original.is_finite() {
+      stored.is_finite() and (miss <= @absolute or miss <= @relative * original.abs())
+    } else {
+      identical(stored, original)
+    }
+
   if original.is_nan() { return stored.is_nan() }
   if not original.is_finite() or not stored.is_finite() { return stored == original }
   error = (stored - original).abs()
