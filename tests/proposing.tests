@@ -100,3 +100,9 @@ test "a format's values never need a wider one" (rounding: Round, count: u8) {
   expect proposed.width() <= format.width()
   expect proposed.pack(values, rounding).0.unpack() == values
 }
+
+test "of the biases that work, the nearest to the standard one is chosen" {
+  // One bit holds 0 and 2^(1 - bias), and its standard bias is 0.
+  expect propose([1000.0], Tolerance { relative: 0.5 }).bias == -8
+  expect propose([0.001], Tolerance { relative: 0.99 }).bias == 10
+}
