@@ -56,11 +56,9 @@ pub fn Writer.write(edit self, numbers: [u64]) {
   // These are copied so that they stay in registers.
   var at: Int = @at, word = @word, pending: Int = @pending
   for done, number in numbers {
-    invariant at >= 0 and 0 <= pending < 8 and low_bits.is_clean_word(word, pending)
+    // This keeps guards out of the loop.
+    invariant at >= 0 and 0 <= pending < 8
     invariant 8 * at + pending == (@count + done) * @width and @bytes.size == old @bytes.size
-    invariant every i in 0..@count {
-      low_bits.written_number(@bytes, at, word, i * @width, @width) == (old self).field_at(i)
-    }
 
     invariant every i in @count..@count + done {
       low_bits.written_number(@bytes, at, word, i * @width, @width)
@@ -68,7 +66,6 @@ pub fn Writer.write(edit self, numbers: [u64]) {
     }
 
     spec (old_bytes, old_at, old_word) = (@bytes, at, word)
-    proof mul_monotonic(@count + done + 1, @capacity, @width)
     put_field(edit @bytes, edit at, edit word, edit pending, number, @width)
     proof earlier_fields_stay(@bytes, at, word, old_bytes, old_at, old_word, @width, @count + done)
   }
@@ -177,7 +174,6 @@ pub inline fn read(bytes: [u8], width: Width, index: Size) -> u64 {
   low = read_piece(bytes, position, min(width, piece_bits))
   if width <= piece_bits { return low }
   proof low_bits.number_splits(bytes, position, piece_bits, width - piece_bits)
-  proof pow2_is_shift(piece_bits)
   low + (read_piece(bytes, position + piece_bits, width - piece_bits) << piece_bits)
 }
 

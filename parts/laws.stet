@@ -43,8 +43,6 @@ pub proof fn exact_means_unchanged(format: Format, value: F64, rounding: Round) 
   stored = format.round(value, rounding)
   f64_size_rises(magnitude_bits(value), magnitude_bits(stored))
   goes_past_bounds(format, format.largest_code(), size_of(value), has_minus(value), rounding)
-  zero_has_no_size(format)
-  f64_size_rises(0, magnitude_bits(stored))
 }
 
 // Whatever `goes_past` says, a value that's in range must never be rounded the wrong way, or past

@@ -92,7 +92,6 @@ pub fn Format.pack(self, values: [F64], rounding: Round = :half_even) -> (Packed
   var writer = fields.Writer(@width(), values.size), report = Report {}
   var codes = [u64(0); block_size]
   while writer.count < values.size {
-    invariant writer.width == @width() and writer.capacity == values.size
     invariant report.total() == writer.count
     invariant every i in 0..writer.count {
       writer.field_at(i) == @store(values[i], rounding).code % pow2(@width())
@@ -131,11 +130,9 @@ simd fn Format.store_block(
   simd512.enable()
   var rounded = 0, vanished = 0, overflowed = 0
   for i, value in values {
-    invariant every k in 0..i { codes[k] == @store(values[k], rounding).code }
     invariant rounded == @tally(values[..i], rounding, :rounded)
     invariant vanished == @tally(values[..i], rounding, :vanished)
     invariant overflowed == @tally(values[..i], rounding, :overflowed)
-    invariant i - rounded - vanished - overflowed == @tally(values[..i], rounding, :exact)
 
     stored = @store(value, rounding)
     codes[i] = stored.code
@@ -179,8 +176,6 @@ pub fn Packed.unpack(self) -> List<F64> {
   var values = List<F64>(), codes = [u64(0); block_size]
   values.reserve(@count)
   while values.size < @count {
-    invariant values.size <= @count
-    invariant every i, value in values { @format.stands_for(@code_at(i), value) }
     decreases @count - values.size
 
     start = values.size

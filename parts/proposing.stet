@@ -84,7 +84,6 @@ pub fn propose(values: [F64], tolerance: Tolerance, rounding: Round = :half_even
 
     shapes = shapes_of(width)
     for tried, shape in shapes {
-      invariant hard.are_in(demand)
       invariant every other: Format {
         if shapes[..tried].has(other.shape()) { not demand.is_met_by(other) }
       }
@@ -120,8 +119,6 @@ fn Demand.new(values: [F64], tolerance: Tolerance, rounding: Round) -> Demand {
 
   var largest: F64? = none, smallest: F64? = none
   for value in values {
-    invariant is_extreme(largest, values, tolerance) and is_extreme(smallest, values, tolerance)
-
     if not value.is_finite() or tolerance.allows(value, 0.0) { continue }
     if largest is not some(best) or value.abs() > best.abs() { largest = value }
     if smallest is not some(best) or value.abs() < best.abs() { smallest = value }
@@ -286,8 +283,6 @@ fn possible_biases(shape: Shape, demand: Demand) -> (Int, Int) {
 
   searched = end
   while low < searched {
-    invariant demand.rules_out(shape, -max_exponent, low)
-
     bias = low + (searched - low) / 2
     if demand.starts_too_high(shape.with_bias(bias)) { low = bias + 1 } else { searched = bias }
   }

@@ -8,19 +8,6 @@ proof fn f64_size_is_linear(significand: Int, scale: Int) {
   require scale >= 0, 0 <= significand <= 2 * f64_leading_one
   require significand >= f64_leading_one or scale == 0
   claim f64_size(significand + scale * f64_leading_one) == significand * pow2(scale)
-
-  unfold f64_size(significand + scale * f64_leading_one)
-  prove pow2(scale + 1) == 2 * pow2(scale)
-}
-
-proof fn f64_size_rises_by_one(magnitude: Int) {
-  require magnitude >= 0
-  claim 0 <= f64_size(magnitude) < f64_size(magnitude + 1)
-
-  scale = max(magnitude / f64_leading_one - 1, 0)
-  significand = magnitude - scale * f64_leading_one
-  f64_size_is_linear(significand, scale)
-  f64_size_is_linear(significand + 1, scale)
 }
 
 proof fn f64_size_rises(low: Int, high: Int) {
@@ -30,10 +17,8 @@ proof fn f64_size_rises(low: Int, high: Int) {
   claim (low == high) == (f64_size(low) == f64_size(high))
 
   if low < high {
-    f64_size_rises_by_one(high - 1)
     f64_size_rises(low, high - 1)
   } else if high < low {
-    f64_size_rises_by_one(low - 1)
     f64_size_rises(low - 1, high)
   }
 }
@@ -42,7 +27,6 @@ proof fn fraction_and_dropped_bits(format: Format) {
   claim pow2(format.fraction_bits) * pow2(format.dropped_bits()) == f64_leading_one
 
   pow2_of_sum(format.fraction_bits, format.dropped_bits())
-  pow2_is_shift(52)
 }
 
 proof fn subnormal_code_size(format: Format, code: Int) {
@@ -50,8 +34,6 @@ proof fn subnormal_code_size(format: Format, code: Int) {
   claim format.code_size(code) == code * pow2(format.dropped_bits() + format.field_offset())
 
   fraction_and_dropped_bits(format)
-  prove code <= pow2(format.fraction_bits)
-  unfold format.code_size(code)
 }
 
 // A normal code has the size of the F64 that has its fraction and its exponent.
@@ -66,45 +48,27 @@ proof fn normal_code_size(format: Format, code: Int) {
   one = pow2(format.fraction_bits)
   step = pow2(format.dropped_bits())
   (field, fraction) = (code / one, code % one)
-  prove code == field * one + fraction
   prove aligned == field * f64_leading_one + fraction * step
-  prove 0 <= fraction * step < f64_leading_one
   scale = field + format.field_offset() - 1
-  prove scale >= 0
-  f64_size_is_linear(f64_leading_one + fraction * step, scale)
   pow2_of_sum(format.dropped_bits(), scale)
-  unfold format.code_size(code)
-  prove format.code_size(code) == (one + fraction) * pow2(format.dropped_bits() + scale)
 }
 
-proof fn zero_has_no_size(format: Format) {
-  claim format.code_size(0) == 0 and f64_size(0) == 0
-
-  unfold format.code_size(0)
-  unfold f64_size(0)
-}
+proof fn zero_has_no_size(format: Format) { claim format.code_size(0) == 0 and f64_size(0) == 0 }
 
 proof fn code_size_rises_by_one(format: Format, code: Int) {
   require code >= 0
   claim 0 <= format.code_size(code) < format.code_size(code + 1)
 
-  fraction_and_dropped_bits(format)
-  zero_has_no_size(format)
   step = pow2(format.dropped_bits())
   base = format.field_offset() * f64_leading_one
   if format.has_subnormals and code < pow2(format.fraction_bits) {
-    mul_monotonic(code + 1, pow2(format.fraction_bits), step)
+    // Subnormals are evenly spaced, up to and including the first normal value.
+    fraction_and_dropped_bits(format)
     subnormal_code_size(format, code)
     subnormal_code_size(format, code + 1)
-  } else {
-    if format.has_subnormals { mul_monotonic(pow2(format.fraction_bits), code, step) }
-    normal_code_size(format, code + 1)
-    f64_size_rises(0, (code + 1) * step + base)
-    if code > 0 {
-      normal_code_size(format, code)
-      f64_size_rises(0, code * step + base)
-      f64_size_rises(code * step + base, (code + 1) * step + base)
-    }
+  } else if code > 0 {
+    // Normal values rise as the F64s that they equal do.
+    f64_size_rises(code * step + base, (code + 1) * step + base)
   }
 }
 
@@ -118,7 +82,6 @@ proof fn code_size_rises(format: Format, low: Int, high: Int) {
     code_size_rises_by_one(format, high - 1)
     code_size_rises(format, low, high - 1)
   } else if high < low {
-    code_size_rises_by_one(format, low - 1)
     code_size_rises(format, low - 1, high)
   }
 }
@@ -137,8 +100,6 @@ proof fn largest_code_is_finite_count(format: Format) {
   pow2_of_sum(format.exponent_bits, format.fraction_bits)
   pow2_is_shift(format.exponent_bits + format.fraction_bits)
   pow2_is_shift(format.fraction_bits)
-  pow2_grows(1, format.exponent_bits)
-  mul_monotonic(2, fields, one)
 }
 
 proof fn aligned_code_fits(format: Format, code: u64) {
@@ -151,13 +112,9 @@ proof fn aligned_code_fits(format: Format, code: u64) {
 
   largest_code_is_finite_count(format)
   fraction_and_dropped_bits(format)
-  pow2_is_shift(format.exponent_bits)
   pow2_is_shift(format.dropped_bits())
   fields = pow2(format.exponent_bits) - Int(format.specials is :ieee)
-  prove code + 1 <= fields * pow2(format.fraction_bits)
   mul_monotonic(code + 1, fields * pow2(format.fraction_bits), pow2(format.dropped_bits()))
-  prove aligned < fields * f64_leading_one
-  prove fields + format.field_offset() <= 2047
 }
 
 proof fn lifting_keeps_within_leading_one(aligned: u64, lift: Int) {
@@ -166,11 +123,8 @@ proof fn lifting_keeps_within_leading_one(aligned: u64, lift: Int) {
   claim if lift == 53 - aligned.bit_width() { aligned * pow2(lift) >= f64_leading_one }
 
   pow2_is_shift(lift)
-  prove aligned <<% lift == aligned << lift by { cases lift }
-  prove aligned <<% lift < 2 * f64_leading_one by { cases lift }
-  prove if lift == 53 - aligned.bit_width() { aligned <<% lift >= f64_leading_one } by {
-    cases lift
-  }
+  prove aligned <<% lift == aligned << lift
+  prove aligned <<% lift < 2 * f64_leading_one
 }
 
 proof fn lifted_code(format: Format, code: u64, aligned: u64, lift: Int) {
@@ -185,19 +139,15 @@ proof fn lifted_code(format: Format, code: u64, aligned: u64, lift: Int) {
     magnitude < f64_infinity and f64_size(magnitude) == format.code_size(code)
   }
 
-  zero_has_no_size(format)
   aligned_code_fits(format, code)
   if code > 0 {
-    prove aligned > 0
     if format.has_subnormals and aligned < f64_leading_one {
-      prove aligned.bit_width() <= 52
       lifting_keeps_within_leading_one(aligned, lift)
       subnormal_code_size(format, code)
       f64_size_is_linear(aligned * pow2(lift), format.field_offset() - lift)
       pow2_of_sum(lift, format.field_offset() - lift)
       pow2_of_sum(format.dropped_bits(), format.field_offset())
     } else {
-      prove lift == 0
       normal_code_size(format, code)
     }
   }

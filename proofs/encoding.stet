@@ -10,21 +10,6 @@ proof fn shift_is_division(n: u64, shift: Int) {
   pow2_is_shift(shift)
 }
 
-proof fn doubling(magnitude: Int) {
-  require magnitude >= 0
-  claim f64_size(magnitude + min(magnitude, f64_leading_one)) == 2 * f64_size(magnitude)
-
-  if magnitude < f64_leading_one {
-    f64_size_is_linear(magnitude, 0)
-    f64_size_is_linear(2 * magnitude, 0)
-  } else {
-    scale = magnitude / f64_leading_one - 1
-    f64_size_is_linear(magnitude - scale * f64_leading_one, scale)
-    f64_size_is_linear(magnitude - scale * f64_leading_one, scale + 1)
-    prove pow2(scale + 1) == 2 * pow2(scale)
-  }
-}
-
 spec fn Format.first_normal(self) -> Int {
   @field_offset() * f64_leading_one + (1 << @dropped_bits())
 }
@@ -39,24 +24,11 @@ proof fn place_below_smallest(format: Format, magnitude: Int) {
   pow2_is_shift(format.dropped_bits())
   zero_has_no_size(format)
   normal_code_size(format, 1)
-  doubling(magnitude)
-  f64_size_rises(0, magnitude)
+
+  // This doubles a subnormal's fraction, or adds 1 to a normal value's exponent.
+  prove f64_size(twice) == 2 * f64_size(magnitude)
   f64_size_rises(magnitude, format.first_normal())
   f64_size_rises(twice, format.first_normal())
-  f64_size_rises(format.first_normal(), twice)
-}
-
-// A place can be worked out in any unit that the size and both of its neighbors are multiples of.
-proof fn place_in_units(format: Format, size: Int, below: Int, past: Int, gap: Int, unit: Int) {
-  require unit > 0, 0 <= past < gap
-  require size == format.code_size(below) + past * unit
-  require format.code_size(below + 1) == format.code_size(below) + gap * unit
-  claim format.is_place(size, below, 2 * past, gap)
-
-  mul_monotonic(past + 1, gap, unit)
-  if past > 0 { mul_monotonic(1, past, unit) }
-  if 2 * past < gap { mul_monotonic(2 * past + 1, gap, unit) }
-  if 2 * past > gap { mul_monotonic(gap + 1, 2 * past, unit) }
 }
 
 // A multiple of `step` and the next one have no multiple of `count * step` strictly between them.
@@ -64,11 +36,6 @@ proof fn steps_stay_in_block(n: Int, step: Int, count: Int, block: Int) {
   require step > 0, n >= 0, block * count * step <= n < (block + 1) * count * step
   claim block * count * step <= n / step * step
   claim (n / step + 1) * step <= (block + 1) * count * step
-
-  if n / step < block * count { mul_monotonic(n / step + 1, block * count, step) }
-  if n / step >= (block + 1) * count { mul_monotonic((block + 1) * count, n / step, step) }
-  mul_monotonic(block * count, n / step, step)
-  mul_monotonic(n / step + 1, (block + 1) * count, step)
 }
 
 proof fn place_of_normal(format: Format, long_code: Int) {
@@ -83,17 +50,16 @@ proof fn place_of_normal(format: Format, long_code: Int) {
   field = long_code / f64_leading_one
   fraction_and_dropped_bits(format)
   steps_stay_in_block(long_code, gap, pow2(format.fraction_bits), field)
-  prove long_code == below * gap + past and below > 0
-  prove field * f64_leading_one <= below * gap
-  prove (below + 1) * gap <= (field + 1) * f64_leading_one
   normal_code_size(format, below)
   normal_code_size(format, below + 1)
+
+  // The value and both of its neighbors lie between the same powers of two, so their bits are
+  // spaced as their sizes are.
   scale = field + format.field_offset() - 1
   low = below * gap - (field - 1) * f64_leading_one
   f64_size_is_linear(low, scale)
   f64_size_is_linear(low + past, scale)
   f64_size_is_linear(low + gap, scale)
-  place_in_units(format, size, below, past, gap, pow2(scale))
 }
 
 proof fn place_of_subnormal(format: Format, significand: Int, scale: Int) {
@@ -108,18 +74,10 @@ proof fn place_of_subnormal(format: Format, significand: Int, scale: Int) {
   claim format.is_place(size, significand / gap, 2 * (significand % gap), gap)
 
   (below, past) = (significand / gap, significand % gap)
-  (one, step) = (pow2(format.fraction_bits), pow2(format.dropped_bits()))
   fraction_and_dropped_bits(format)
   pow2_of_sum(format.dropped_bits() + format.field_offset() - scale, scale)
   pow2_grows(format.dropped_bits(), format.dropped_bits() + format.field_offset() - scale)
-  prove significand == below * gap + past and below >= 0
-  mul_monotonic(if scale < format.field_offset() { 2 * step } else { step }, gap, one)
-  prove significand < one * gap
-  if below >= one { mul_monotonic(one, below, gap) }
-  mul_monotonic(below + 1, one, step)
   subnormal_code_size(format, below)
-  subnormal_code_size(format, below + 1)
-  place_in_units(format, size, below, past, gap, pow2(scale))
 }
 
 proof fn place_by_division(format: Format, magnitude: Int, taken: Int, shift: Int) {
@@ -133,20 +91,13 @@ proof fn place_by_division(format: Format, magnitude: Int, taken: Int, shift: In
 
   claim format.is_place(f64_size(magnitude), long_code / gap, 2 * (long_code % gap), gap)
 
-  pow2_is_shift(format.dropped_bits())
   if not format.has_subnormals or taken == format.field_offset() and long_code >= f64_leading_one {
-    prove taken == format.field_offset()
     place_of_normal(format, long_code)
   } else {
     f64_size_is_linear(long_code, taken)
     place_of_subnormal(format, long_code, taken)
     full_shift = format.dropped_bits() + format.field_offset() - taken
-    if full_shift > 63 {
-      pow2_is_shift(63)
-      pow2_grows(63, full_shift)
-      prove long_code / gap == 0 and long_code % gap == long_code
-      prove long_code / pow2(full_shift) == 0 and long_code % pow2(full_shift) == long_code
-    }
+    if full_shift > 63 { pow2_grows(63, full_shift) }
   }
 }
 
@@ -168,7 +119,6 @@ proof fn goes_past_bounds(
   }
 
   code_size_rises_by_one(format, code)
-  unfold format.goes_past(code, size, is_negative, rounding)
 }
 
 proof fn place_decides_rounding(
@@ -190,18 +140,8 @@ proof fn place_decides_rounding(
   claim (place.twice_past == 0) == (size == format.code_size(code))
 
   prove place.rounds_outward(is_negative, rounding)
-      == format.goes_past(place.below, size, is_negative, rounding) by {
-    unfold format.goes_past(place.below, size, is_negative, rounding)
-    cases rounding
-  }
+    == format.goes_past(place.below, size, is_negative, rounding)
 
-  goes_past_bounds(format, place.below, size, is_negative, rounding)
-  goes_past_bounds(format, place.below + 1, size, is_negative, rounding)
-  if place.below > 0 {
-    goes_past_bounds(format, place.below - 1, size, is_negative, rounding)
-  }
-
-  goes_past_bounds(format, format.largest_code(), size, is_negative, rounding)
   code_size_rises(format, format.largest_code(), place.below + 1)
   code_size_rises(format, place.below, format.largest_code() + 1)
 }

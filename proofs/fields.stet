@@ -21,13 +21,7 @@ proof fn pieces_add_up(number: u64, width: Width) {
       + pow2(piece_bits) * ((number >> piece_bits) % pow2(width - piece_bits))
 
   pow2_is_shift(width)
-  pow2_is_shift(piece_bits)
   pow2_is_shift(width - piece_bits)
-  prove number % (1 << width)
-      == number % (1 << piece_bits)
-        + (1 << piece_bits) * ((number >> piece_bits) % (1 << (width - piece_bits))) by {
-    cases width
-  }
 }
 
 proof fn earlier_fields_stay(
@@ -45,7 +39,6 @@ proof fn earlier_fields_stay(
     low_bits.written_number(bytes, at, word, i * width, width)
       == low_bits.written_number(old_bytes, old_at, old_word, i * width, width)
   } by {
-    mul_monotonic(i + 1, count, width)
     low_bits.matching_bits_give_same_number(
       bytes,
       at,
@@ -69,12 +62,6 @@ proof fn finished_bytes_have_fields(finished: [u8], writer: Writer) {
   require writer.pending == 0 or finished[at] == u8.wrap(word)
 
   claim every i in 0..writer.count { field_at(finished, width, i) == writer.field_at(i) } by {
-    mul_monotonic(i + 1, writer.count, width)
-    prove every k in 0..8 { Int(u8.wrap(word) >> k) % 2 == Int(has_bit(word, k)) }
-    prove every bit in 0..writer.count * width {
-      low_bits.bit_at(finished, bit) == low_bits.written_bit(bytes, at, word, bit)
-    }
-
     low_bits.written_number_reads_back(finished, bytes, at, word, i * width, width)
   }
 }

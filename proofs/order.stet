@@ -10,10 +10,7 @@ proof fn sizes_are_in_order(a: F64, b: F64) {
   claim (a < b) == (signed_size(a) < signed_size(b))
     and (a > b) == (signed_size(a) > signed_size(b))
 
-  unfold f64_size(0)
   f64_size_rises(magnitude_bits(a), magnitude_bits(b))
-  f64_size_rises(0, magnitude_bits(a))
-  f64_size_rises(0, magnitude_bits(b))
 }
 
 // What goes past a code also goes past the earlier ones, and so does anything larger.
@@ -31,14 +28,7 @@ proof fn going_past_is_ordered(
     format.goes_past(early, large, is_negative, rounding)
   }
 
-  if early < late {
-    goes_past_bounds(format, late, small, is_negative, rounding)
-    goes_past_bounds(format, early, large, is_negative, rounding)
-    code_size_rises(format, late, early + 1)
-  } else {
-    unfold format.goes_past(late, small, is_negative, rounding)
-    unfold format.goes_past(late, large, is_negative, rounding)
-  }
+  if early < late { code_size_rises(format, late, early + 1) }
 }
 
 // A size that's rounded to a code lies strictly between that code's neighbors.
@@ -66,16 +56,9 @@ proof fn rounded_size_is_closest(
       max(stored - size, size - stored) <= max(rival - size, size - rival)
   }
 
-  zero_has_no_size(format)
-  code_size_rises_by_one(format, code)
   code_size_rises(format, other, code)
   code_size_rises(format, other, code + 1)
-  unfold format.goes_past(code, size, is_negative, rounding)
-  if code > 0 {
-    code_size_rises_by_one(format, code - 1)
-    code_size_rises(format, code - 1, other)
-    unfold format.goes_past(code - 1, size, is_negative, rounding)
-  }
+  if code > 0 { code_size_rises(format, code - 1, other) }
 }
 
 proof fn own_size_is_kept(
@@ -97,7 +80,6 @@ proof fn own_size_is_kept(
   code_size_rises(format, format.largest_code(), own)
   goes_past_bounds(format, format.largest_code(), size, is_negative, rounding)
   if format.rounds_to(size, is_negative, rounding, code, outcome) {
-    code_size_rises_by_one(format, own)
     rounded_size_is_closest(format, size, is_negative, rounding, code, own)
     code_size_rises(format, code, own)
   }
@@ -128,25 +110,9 @@ proof fn sizes_round_in_order(
   require format.rounds_to(large, is_negative, rounding, b, b_outcome)
   claim a <= b
 
-  largest = format.largest_code()
-  going_past_is_ordered(format, largest, largest, small, large, is_negative, rounding)
   if a > b {
     going_past_is_ordered(format, b, a - 1, small, large, is_negative, rounding)
   }
-}
-
-proof fn zero_stays_zero(format: Format, value: F64, rounding: Round, encoded: Encoded) {
-  require value == 0.0, format.encodes_as(value, rounding, encoded.code, encoded.outcome)
-  claim format.rank(encoded.code) == 0
-
-  zero_has_no_size(format)
-  unsigned = if has_minus(value) {
-    encoded.code - format.unsigned_count()
-  } else {
-    Int(encoded.code)
-  }
-
-  own_size_is_kept(format, 0, has_minus(value), rounding, unsigned, encoded.outcome)
 }
 
 proof fn encodings_keep_order(
@@ -166,9 +132,6 @@ proof fn encodings_keep_order(
 
   sizes_are_in_order(low, high)
   sign = format.unsigned_count()
-  prove format.finite_count() == format.largest_code() + 1
-  if low == 0.0 { zero_stays_zero(format, low, rounding, a) }
-  if high == 0.0 { zero_stays_zero(format, high, rounding, b) }
   if low.is_finite() and high.is_finite() and has_minus(low) == has_minus(high) {
     if not has_minus(low) {
       sizes_round_in_order(
@@ -203,9 +166,6 @@ proof fn decodings_keep_order(format: Format, a: Int, b: Int, low: F64, high: F6
   require format.stands_for(a, low), format.stands_for(b, high)
   claim low <= high
 
-  prove format.finite_count() == format.largest_code() + 1
-
-  zero_has_no_size(format)
   sizes_are_in_order(low, high)
   code_size_rises(format, format.without_sign(a), format.without_sign(b))
 }

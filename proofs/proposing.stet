@@ -16,8 +16,6 @@ proof fn higher_bias_is_smaller(format: Format, other: Format, code: Int) {
     pow2(scale - format.bias),
     if is_subnormal { fraction } else { one + fraction },
   )
-  unfold format.code_size(code)
-  unfold other.code_size(code)
 }
 
 proof fn nearer_is_allowed(tolerance: Tolerance, value: F64, near: F64, far: F64) {
@@ -34,8 +32,6 @@ proof fn stored_size_is_in_range(format: Format, code: u64) {
   claim size_of(value) <= format.code_size(format.largest_code())
   claim value == 0.0 or size_of(value) >= format.code_size(1)
 
-  zero_has_no_size(format)
-  sizes_are_in_order(value, 0.0)
   code_size_rises(format, format.largest_code(), format.without_sign(code))
   code_size_rises(format, format.without_sign(code), 1)
 }
@@ -57,7 +53,6 @@ proof fn higher_biases_miss_too(format: Format, value: F64, tolerance: Tolerance
     stored_size_is_in_range(other, code)
     higher_bias_is_smaller(format, other, other.largest_code())
     sizes_are_in_order(other.load(code), limit)
-    prove other.load(code).abs() <= limit
     nearer_is_allowed(tolerance, value, with_sign_of(value, limit), other.load(code))
   }
 }
@@ -85,9 +80,9 @@ proof fn lower_biases_miss_too(
     higher_bias_is_smaller(other, format, 1)
     sizes_are_in_order(stored, limit)
     if stored <= 0.0 <= value or value <= 0.0 <= stored {
+      // This is no nearer than 0, which isn't allowed.
       nearer_is_allowed(tolerance, value, 0.0, stored)
     } else {
-      prove stored.abs() >= limit
       nearer_is_allowed(tolerance, value, with_sign_of(value, limit), stored)
     }
   }
