@@ -13,3 +13,12 @@
 5. The report counts every value that changed, once, and no others.
 6. A proposed format meets the tolerance on every value that I supplied.
 7. No narrower supported format does.
+
+## Other rules that a user would notice
+- Of the formats that are equally narrow, a proposal has the fewest exponent bits. Next it prefers `:ieee` to `:nan_only` to `:finite`, then subnormals, then a sign, and then the bias nearest to the standard one.
+- A proposal for no values, or only zeros, is 1 bit wide.
+- A signed format keeps the sign of a zero, and of a value that vanishes. An unsigned one stores -0.0 as 0, and counts that as exact.
+- A NaN loses its sign and payload. An `:ieee` format stores it as the quiet NaN.
+- A tie under `:half_even` goes to the even bit pattern, so with no fraction bits it goes to the even exponent field.
+- An infinity that's packed into a format without one becomes the largest value of its sign, and has overflowed. It never becomes a NaN.
+- `Packed` doesn't look at the padding of the bytes that it's given.
