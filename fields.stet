@@ -2,7 +2,6 @@
 
 part proofs/fields
 
-import hint
 import cursor/low_bits
 
 pub type Width = Int where 1 <= it <= 64
@@ -50,8 +49,6 @@ pub fn Writer.write(edit self, numbers: [u64]) {
   claim @width == old @width and @capacity == old @capacity and @count == old @count + numbers.size
   claim every i in 0..old @count { @field_at(i) == (old self).field_at(i) }
   claim every i in old @count..@count { @field_at(i) == numbers[i - old @count] % pow2(@width) }
-
-  hint.no_inline()
 
   // These are copied so that they stay in registers.
   var at: Int = @at, word = @word, pending: Int = @pending
