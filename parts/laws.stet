@@ -91,3 +91,24 @@ pub proof fn unpacking_gives_rounded_values(
   unpacked = format.pack(values, rounding).0.unpack()[index]
   f64_size_rises(magnitude_bits(unpacked), magnitude_bits(format.round(values[index], rounding)))
 }
+
+// Every call that takes a rounding uses `:half_even` if it's left out. This is about their
+// signatures, so the prover may note that any body would satisfy it.
+pub proof fn rounding_defaults_to_half_even(
+  format: Format,
+  value: F64,
+  values: [F64],
+  tolerance: Tolerance,
+) {
+  claim if format.has_nan() or not value.is_nan() {
+    format.encode(value) == format.encode(value, :half_even)
+      and identical(format.round(value), format.round(value, :half_even))
+  }
+
+  claim if format.has_nan() or not values.any(other => other.is_nan()) {
+    identical(format.pack(values), format.pack(values, :half_even))
+  }
+
+  claim format.meets(values, tolerance) == format.meets(values, tolerance, :half_even)
+  claim propose(values, tolerance) == propose(values, tolerance, :half_even)
+}
