@@ -63,6 +63,15 @@ pub fn Format.new(
       lowest_field - chosen_bias >= -1022 and highest_field - chosen_bias <= 1023
     })
 
+  claim if succeeds {
+    result.exponent_bits == exponent_bits
+      and result.fraction_bits == fraction_bits
+      and result.bias == (bias else (1 << (exponent_bits - 1)) - 1)
+      and result.is_signed == is_signed
+      and result.specials == specials
+      and result.has_subnormals == has_subnormals
+  }
+
   exponent = ExponentBits.of(exponent_bits) else fail :exponent_bits(exponent_bits)
   fraction = FractionBits.of(fraction_bits) else fail :fraction_bits(fraction_bits)
   chosen = bias else standard_bias(exponent)
@@ -114,9 +123,18 @@ fn highest_bias(has_subnormals: Bool) -> Bias {
 }
 
 // Returns how many bits each value takes.
-pub fn Format.width(self) -> Width { Int(@is_signed) + @exponent_bits + @fraction_bits }
+pub fn Format.width(self) -> Width {
+  // The codes use up every pattern of this many bits.
+  claim 1 << result == if @is_signed { 2 * @unsigned_count() } else { @unsigned_count() }
 
-pub fn Format.has_infinity(self) -> Bool { @specials is :ieee }
+  Int(@is_signed) + @exponent_bits + @fraction_bits
+}
+
+pub fn Format.has_infinity(self) -> Bool {
+  claim result == @stands_for(@finite_count(), F64.infinity())
+
+  @specials is :ieee
+}
 
 pub fn Format.has_nan(self) -> Bool {
   // There's a NaN just when a code is left over for one.

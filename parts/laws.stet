@@ -112,3 +112,11 @@ pub proof fn rounding_defaults_to_half_even(
   claim format.meets(values, tolerance) == format.meets(values, tolerance, :half_even)
   claim propose(values, tolerance) == propose(values, tolerance, :half_even)
 }
+
+// Any supported widths make a format, whose options are IEEE 754's if they're left out.
+pub proof fn options_default_to_ieee(exponent_bits: ExponentBits, fraction_bits: FractionBits) {
+  spec format = Format(exponent_bits, fraction_bits)
+
+  claim format.is_signed and format.specials is :ieee and format.has_subnormals
+  claim format.bias == (1 << (exponent_bits - 1)) - 1
+}

@@ -35,3 +35,13 @@ test "a NaN needs a code of its own" {
   expect Format(4, 0, specials: :nan_only).has_nan()
   expect not anyfloat.e2m1.has_nan() and not anyfloat.e4m3.has_infinity()
 }
+
+test "the ready-made formats are the standard ones" {
+  expect "{anyfloat.binary64}" == "signed e11m52, bias 1023, IEEE specials, subnormals"
+  expect "{anyfloat.binary32}" == "signed e8m23, bias 127, IEEE specials, subnormals"
+  expect "{anyfloat.binary16}" == "signed e5m10, bias 15, IEEE specials, subnormals"
+  expect "{anyfloat.bfloat16}" == "signed e8m7, bias 127, IEEE specials, subnormals"
+  expect "{anyfloat.e5m2}" == "signed e5m2, bias 15, IEEE specials, subnormals"
+  expect "{anyfloat.e4m3}" == "signed e4m3, bias 7, NaN only, subnormals"
+  expect "{anyfloat.e2m1}" == "signed e2m1, bias 1, finite only, subnormals"
+}
