@@ -72,6 +72,15 @@ pub fn Format.new(
       and result.has_subnormals == has_subnormals
   }
 
+  // A failure names a number that's at fault.
+  claim if fails :exponent_bits(n) { n == exponent_bits and not (1 <= n <= 11) }
+  claim if fails :fraction_bits(n) { n == fraction_bits and not (0 <= n <= 52) }
+  claim if fails :bias(n) {
+    1 <= exponent_bits <= 11
+      and 0 <= fraction_bits <= 52
+      and n == (bias else (1 << (exponent_bits - 1)) - 1)
+  }
+
   exponent = ExponentBits.of(exponent_bits) else fail :exponent_bits(exponent_bits)
   fraction = FractionBits.of(fraction_bits) else fail :fraction_bits(fraction_bits)
   chosen = bias else standard_bias(exponent)

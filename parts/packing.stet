@@ -70,6 +70,12 @@ pub fn Format.packed_size(self, count: Size) -> Int { fields.byte_count(@width()
 pub fn Format.pack(self, values: [F64], rounding: Round = :half_even) -> (Packed, Report)
     fails NanAt {
   claim fails == (not @has_nan() and values.any(value => value.is_nan()))
+  claim if fails NanAt { index } {
+    index < values.size
+      and values[index].is_nan()
+      and every value in values[..index] { not value.is_nan() }
+  }
+
   claim terminates
   claim if succeeds { result.1.total() == values.size }
   claim if succeeds {
@@ -150,6 +156,10 @@ simd fn Format.store_block(
 // Takes back the bytes of a Packed, as from a file. The padding isn't looked at.
 pub fn Packed.new(format: Format, count: Size, take bytes: List<u8>) -> Packed fails WrongSize {
   claim fails == (bytes.size != format.packed_size(count))
+  claim if fails WrongSize { expected, found } {
+    expected == format.packed_size(count) and found == bytes.size
+  }
+
   claim if succeeds {
     result.format == format and result.count == count and result.bytes == bytes
   }
