@@ -14,6 +14,11 @@ pub spec fn field_at(bytes: [u8], width: Int, index: Int) -> Int {
   low_bits.number_at(bytes, index * width, width)
 }
 
+// Whether every bit from this position on is 0.
+pub spec fn is_zero_from(bytes: [u8], start: Int) -> Bool {
+  every position in start..8 * bytes.size { low_bits.bit_at(bytes, position) == 0 }
+}
+
 pub fn byte_count(width: Width, count: Size) -> Int {
   claim 8 * (result - 1) < count * width <= 8 * result
 
@@ -155,6 +160,7 @@ inline fn put_piece(
 pub fn Writer.finish(take self) -> List<u8> {
   claim result.size == byte_count(@width, @count)
   claim every i in 0..@count { field_at(result, @width, i) == @field_at(i) }
+  claim is_zero_from(result, @count * @width)
 
   spec before = self
   var bytes = take @bytes

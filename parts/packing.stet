@@ -20,6 +20,10 @@ pub spec fn Packed.code_at(self, index: Int) -> Int {
   fields.field_at(@bytes, @format.width(), index)
 }
 
+pub spec fn Packed.has_zero_padding(self) -> Bool {
+  fields.is_zero_from(@bytes, @count * @format.width())
+}
+
 // How many values had each Outcome. Each is counted once, so these add up to the array's size.
 pub data Report { exact: Size = 0, rounded: Size = 0, vanished: Size = 0, overflowed: Size = 0 }
 
@@ -65,7 +69,12 @@ pub WrongSize is Shown {
 }
 
 // Returns how many bytes this many values take.
-pub fn Format.packed_size(self, count: Size) -> Int { fields.byte_count(@width(), count) }
+pub fn Format.packed_size(self, count: Size) -> Int {
+  // They're the fewest that have room.
+  claim 8 * (result - 1) < count * @width() <= 8 * result
+
+  fields.byte_count(@width(), count)
+}
 
 pub fn Format.pack(self, values: [F64], rounding: Round = :half_even) -> (Packed, Report)
     fails NanAt {
@@ -78,6 +87,7 @@ pub fn Format.pack(self, values: [F64], rounding: Round = :half_even) -> (Packed
 
   claim terminates
   claim if succeeds { result.1.total() == values.size }
+  claim if succeeds { result.0.has_zero_padding() }
   claim if succeeds {
     (packed, report) = result
     packed.format == self

@@ -45,6 +45,11 @@ test "bytes are taken back only if their size is right" {
   expect Packed(anyfloat.binary64, 1 << 56, []) fails anyfloat.WrongSize { .. }
 }
 
+test "the padding of bytes that are taken back isn't looked at" {
+  packed = Packed(e2m1, 3, [0xd2, 0xf1])
+  expect packed.unpack() == [1.0, -3.0, 0.5] and packed.get(2) == 0.5 and packed.get(3) is none
+}
+
 // A round trip would still pass if pack and unpack shared a mistake, so this follows the layout one
 // bit at a time.
 fn expect_plain_packing(format: Format, values: [F64], rounding: Round) {
