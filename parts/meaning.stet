@@ -123,7 +123,12 @@ pub spec fn Format.encodes_as(
   outcome: Outcome,
 ) -> Bool {
   if value.is_nan() {
-    return outcome == :exact and code < @unsigned_count() and @stands_for(code, value)
+    // IEEE 754's quiet NaN has just the highest fraction bit set.
+    quiet_bit = if @specials is :ieee { (1 << @fraction_bits) / 2 } else { 0 }
+    return outcome == :exact
+      and code == @finite_count() + quiet_bit
+      and code < @unsigned_count()
+      and @stands_for(code, value)
   }
 
   is_negative = has_minus(value)

@@ -61,6 +61,14 @@ test "a NaN is kept or refused" {
   expect Format(4, 0).round(F64.nan()) fails anyfloat.NoNan {}
 }
 
+test "a NaN loses its sign and payload" {
+  nan = F64.from_bits(each(0x7ff0_0000_0000_0001, 0xfff8_0000_0000_0000, u64.max_value()))
+  expect anyfloat.binary64.encode(nan).code == 0x7ff8_0000_0000_0000
+  expect anyfloat.binary32.encode(nan).code == 0x7fc0_0000
+  expect Format(2, 1, is_signed: false).encode(nan) == Encoded { code: 0b11_1, outcome: :exact }
+  expect e4m3.encode(nan).code == 0x7f
+}
+
 test "the standard formats agree with the processor and the standard library" (_seed: u64) {
   x = model.any_value(binary16)
   expect binary16.encode(x).code == F16.from_f64(x).bits()
