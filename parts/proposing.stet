@@ -74,6 +74,12 @@ pub fn propose(values: [F64], tolerance: Tolerance, rounding: Round = :half_even
     if other.width() < result.width() { not other.meets(values, tolerance, rounding) }
   }
 
+  claim every other: Format {
+    if other.width() == result.width() and other.preference() < result.preference() {
+      not other.meets(values, tolerance, rounding)
+    }
+  }
+
   demand = Demand(values, tolerance, rounding)
   var hard = HardValues {}
   for width in 1..64 {
@@ -180,6 +186,26 @@ spec fn Format.shape(self) -> Shape {
 
 spec fn Shape.width(self) -> Int { Int(@is_signed) + @exponent_bits + @fraction_bits }
 
+// Orders the shapes of one width, with the best lowest: by exponent bits, then specials, then
+// subnormals, and then a sign. Each term outweighs all of those after it.
+spec fn Shape.preference(self) -> Int {
+  specials = match @specials {
+    :ieee => 0
+    :nan_only => 1
+    :finite => 2
+  }
+
+  12 * @exponent_bits + 4 * specials + 2 * Int(not @has_subnormals) + Int(not @is_signed)
+}
+
+pub spec fn Format.preference(self) -> Int { @shape().preference() }
+
+spec fn are_best_first(shapes: [Shape]) -> Bool {
+  every later in 0..shapes.size {
+    every earlier in 0..later { shapes[earlier].preference() < shapes[later].preference() }
+  }
+}
+
 fn Shape.with_bias(self, bias: Bias) -> Format {
   require lowest_bias(@exponent_bits, @specials) <= bias <= highest_bias(@has_subnormals)
 
@@ -196,12 +222,15 @@ fn Shape.with_bias(self, bias: Bias) -> Format {
 // Lists the shapes of a width, in the order that they're preferred.
 fn shapes_of(width: Width) -> List<Shape> {
   claim every shape: Shape { result.has(shape) == (shape.width() == width) }
+  claim are_best_first(result)
 
   var shapes = List<Shape>()
   for exponent_bits in 1..max_exponent_bits + 1 {
     invariant every shape: Shape {
       shapes.has(shape) == (shape.width() == width and shape.exponent_bits < exponent_bits)
     }
+
+    invariant are_best_first(shapes)
 
     shapes.append(shapes_with(width, exponent_bits, :ieee))
     shapes.append(shapes_with(width, exponent_bits, :nan_only))
@@ -218,6 +247,8 @@ fn shapes_with(width: Width, exponent_bits: ExponentBits, specials: Specials) ->
         and shape.exponent_bits == exponent_bits
         and shape.specials == specials)
   }
+
+  claim are_best_first(result)
 
   [(true, true), (true, false), (false, true), (false, false)].filter_map(
     ((has_subnormals, is_signed)) => {
