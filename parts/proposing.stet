@@ -75,7 +75,7 @@ pub fn propose(values: [F64], tolerance: Tolerance, rounding: Round = :half_even
   }
 
   claim every other: Format {
-    if other.width() == result.width() and other.preference() < result.preference() {
+    if other.width() == result.width() and other.is_preferred_to(result) {
       not other.meets(values, tolerance, rounding)
     }
   }
@@ -198,7 +198,20 @@ spec fn Shape.preference(self) -> Int {
   12 * @exponent_bits + 4 * specials + 2 * Int(not @has_subnormals) + Int(not @is_signed)
 }
 
-pub spec fn Format.preference(self) -> Int { @shape().preference() }
+// How far the bias is from the standard one.
+pub spec fn Format.bias_distance(self) -> Int {
+  standard_bias = (1 << (@exponent_bits - 1)) - 1
+  max(@bias - standard_bias, standard_bias - @bias)
+}
+
+// Whether this would be proposed before another format of its width, if both would do.
+pub spec fn Format.is_preferred_to(self, other: Format) -> Bool {
+  if @shape() == other.shape() {
+    @bias_distance() < other.bias_distance()
+  } else {
+    @shape().preference() < other.shape().preference()
+  }
+}
 
 spec fn are_best_first(shapes: [Shape]) -> Bool {
   every later in 0..shapes.size {
@@ -265,7 +278,7 @@ spec fn Demand.rules_out(self, shape: Shape, low: Int, end: Int) -> Bool {
   }
 }
 
-// The biases that work are consecutive, so the first one found is the nearest to the standard one.
+// Works outward from the standard bias, so the first one that's found is the nearest to it.
 fn find_bias(shape: Shape, demand: Demand, edit hard: HardValues) -> Format? {
   proved require hard.are_in(demand)
   claim hard.are_in(demand)
@@ -275,20 +288,24 @@ fn find_bias(shape: Shape, demand: Demand, edit hard: HardValues) -> Format? {
     demand.rules_out(shape, low: -max_exponent, end: max_exponent + 1)
   }
 
+  claim if result is some(format) {
+    every other: Format {
+      if other.shape() == shape and other.bias_distance() < format.bias_distance() {
+        not demand.is_met_by(other)
+      }
+    }
+  }
+
   (low, end) = possible_biases(shape, demand)
   if low >= end { return none }
 
   start = Int(standard_bias(shape.exponent_bits)).clamp(low, end)
-  for bias in start..end {
-    invariant hard.are_in(demand) and demand.rules_out(shape, start, bias)
+  for step in 0..max(end - start, start - low) {
+    invariant hard.are_in(demand) and demand.rules_out(shape, start - step, start + step)
 
-    if hard.passes(shape.with_bias(bias), demand) { return shape.with_bias(bias) }
-  }
-
-  for bias in reverse low..start {
-    invariant hard.are_in(demand) and demand.rules_out(shape, bias, end)
-
-    if hard.passes(shape.with_bias(bias), demand) { return shape.with_bias(bias) }
+    (up, down) = (start + step, start - step - 1)
+    if up < end and hard.passes(shape.with_bias(up), demand) { return shape.with_bias(up) }
+    if down >= low and hard.passes(shape.with_bias(down), demand) { return shape.with_bias(down) }
   }
 
   none

@@ -82,6 +82,11 @@ fn demerits(format: Format) -> (Int, Int, Bool, Bool, Int) {
   (format.exponent_bits, specials, not format.has_subnormals, not format.is_signed, distance)
 }
 
+fn has_same_shape(a: Format, b: Format) -> Bool {
+  (a.is_signed, a.exponent_bits, a.fraction_bits, a.specials, a.has_subnormals)
+    == (b.is_signed, b.exponent_bits, b.fraction_bits, b.specials, b.has_subnormals)
+}
+
 test "a proposal is the best of all the formats of its width that would do" (
   rounding: Round,
   _seed: u64,
@@ -99,4 +104,8 @@ test "a proposal is the best of all the formats of its width that would do" (
     .filter(other => other.meets(values, tolerance, rounding))
   expect rivals.has(format)
   expect rivals.all(other => other == format or demerits(format) < demerits(other))
+
+  // Two biases never tie for the nearest, since those that work are consecutive.
+  biases = rivals.filter(other => has_same_shape(other, format)).map(other => Int(other.bias))
+  expect biases == List.filled_by(biases.size, i => biases[0] + i)
 }
