@@ -92,6 +92,60 @@ pub proof fn unpacking_gives_rounded_values(
   f64_size_rises(magnitude_bits(unpacked), magnitude_bits(format.round(values[index], rounding)))
 }
 
+// What a user does with a proposal works: packing succeeds, and each value comes back close enough.
+pub proof fn proposal_survives_packing(
+  values: [F64],
+  tolerance: Tolerance,
+  rounding: Round,
+  index: Int,
+) {
+  spec format = propose(values, tolerance, rounding)
+
+  require 0 <= index < values.size
+
+  claim tolerance.allows(values[index], format.pack(values, rounding).0.unpack()[index])
+
+  unpacking_gives_rounded_values(format, values, rounding, index)
+}
+
+// Whether a value is negative, and too far from 0 to be stored as that.
+pub spec fn needs_sign(value: F64, tolerance: Tolerance) -> Bool {
+  value < 0.0 and not tolerance.allows(value, 0.0)
+}
+
+// The narrowest formats that meet a tolerance agree on the sign, so preferring one never decides.
+pub proof fn narrowest_is_signed_only_if_needed(
+  format: Format,
+  values: [F64],
+  tolerance: Tolerance,
+  rounding: Round,
+) {
+  require format.meets(values, tolerance, rounding)
+  require format.width() == propose(values, tolerance, rounding).width()
+  claim format.is_signed == any value in values { needs_sign(value, tolerance) }
+
+  unsigned = Format { ..format, is_signed: false }
+  prove every value in values {
+    if format.keeps(value, tolerance, rounding) {
+      unsigned.keeps(value, tolerance, rounding) == not needs_sign(value, tolerance)
+    }
+  } by {
+    dropping_the_sign(format, value, tolerance, rounding)
+  }
+
+  prove unsigned.meets(values, tolerance, rounding)
+    == not any value in values { needs_sign(value, tolerance) }
+}
+
+pub proof fn zeros_need_one_bit(values: [F64], tolerance: Tolerance, rounding: Round) {
+  require every value in values { value == 0.0 }
+  claim propose(values, tolerance, rounding).width() == 1
+
+  one_bit = Format(1, 0, is_signed: false)
+  prove every value in values { one_bit.keeps(value, tolerance, rounding) }
+  prove one_bit.meets(values, tolerance, rounding)
+}
+
 // Every call that takes a rounding uses `:half_even` if it's left out. This is about their
 // signatures, so the prover may note that any body would satisfy it.
 pub proof fn rounding_defaults_to_half_even(

@@ -127,3 +127,22 @@ proof fn binary64_meets_any(demand: Demand) {
     binary64_keeps_any(value, demand.tolerance, demand.rounding)
   }
 }
+
+proof fn dropping_the_sign(format: Format, value: F64, tolerance: Tolerance, rounding: Round) {
+  spec unsigned = Format { ..format, is_signed: false }
+
+  claim if format.keeps(value, tolerance, rounding) {
+    unsigned.keeps(value, tolerance, rounding) == not needs_sign(value, tolerance)
+  }
+
+  (code, unsigned_code) = (format.store(value, rounding).code, unsigned.store(value, rounding).code)
+  if value.is_nan() {
+    prove unsigned.can_hold(value) == format.can_hold(value)
+  } else if has_minus(value) {
+    prove unsigned_code == 0
+    prove identical(unsigned.load(0), 0.0)
+  } else {
+    prove unsigned_code == code
+    prove identical(unsigned.load(code), format.load(code))
+  }
+}

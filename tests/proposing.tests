@@ -35,6 +35,10 @@ test "bytes need 8 bits and no sign" {
 
 test "no data needs only one bit" { expect propose([], Tolerance {}).width() == 1 }
 
+test "zeros need only one bit" {
+  expect propose([0.0, -0.0], Tolerance {}, each(Round.all)).width() == 1
+}
+
 test "specials and signs in the data get codes" {
   expect propose([0.0, 1.0], Tolerance {}).width() == 1
   expect propose([0.0, -1.0], Tolerance {}).width() == 2
