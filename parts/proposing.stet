@@ -323,6 +323,7 @@ fn possible_biases(shape: Shape, demand: Demand) -> (Int, Int) {
 
   var searched = low
   while searched < end {
+    // No bias that has been cut off could work.
     invariant demand.rules_out(shape, end, max_exponent + 1)
 
     bias = searched + (end - searched) / 2

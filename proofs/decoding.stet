@@ -62,8 +62,9 @@ proof fn code_size_rises_by_one(format: Format, code: Int) {
   step = pow2(format.dropped_bits())
   base = format.field_offset() * f64_leading_one
   if format.has_subnormals and code < pow2(format.fraction_bits) {
-    // Subnormals are evenly spaced, up to and including the first normal value.
     fraction_and_dropped_bits(format)
+
+    // Subnormals are evenly spaced, up to and including the first normal value.
     subnormal_code_size(format, code)
     subnormal_code_size(format, code + 1)
   } else if code > 0 {

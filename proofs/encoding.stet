@@ -22,7 +22,6 @@ proof fn place_below_smallest(format: Format, magnitude: Int) {
   claim format.is_place(f64_size(magnitude), 0, twice, format.first_normal())
 
   pow2_is_shift(format.dropped_bits())
-  zero_has_no_size(format)
   normal_code_size(format, 1)
 
   // This doubles a subnormal's fraction, or adds 1 to a normal value's exponent.

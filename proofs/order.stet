@@ -78,7 +78,6 @@ proof fn own_size_is_kept(
   }
 
   code_size_rises(format, format.largest_code(), own)
-  goes_past_bounds(format, format.largest_code(), size, is_negative, rounding)
   if format.rounds_to(size, is_negative, rounding, code, outcome) {
     rounded_size_is_closest(format, size, is_negative, rounding, code, own)
     code_size_rises(format, code, own)

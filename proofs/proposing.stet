@@ -96,6 +96,8 @@ proof fn binary64_keeps_any(value: F64, tolerance: Tolerance, rounding: Round) {
   if value.is_finite() {
     magnitude = magnitude_bits(value)
     pow2_is_shift(52)
+
+    // An F64's own bits are its code, whether it's subnormal or normal.
     prove binary64.code_size(magnitude) == size_of(value) by {
       if magnitude < f64_leading_one {
         subnormal_code_size(binary64, magnitude)
