@@ -16,6 +16,7 @@
 
 ## Other rules that a user would notice
 - Of the formats that are equally narrow, a proposal has the fewest exponent bits. Next it prefers `:ieee` to `:nan_only` to `:finite`, then subnormals, then a sign, and then the bias nearest to the standard one.
+- A proposal has a sign just when some negative value can't be stored as 0 within the tolerance. Otherwise dropping the sign saves a bit, so the preference for a sign never decides.
 - A proposal for no values, or only zeros, is 1 bit wide.
 - A signed format keeps the sign of a zero, and of a value that vanishes. An unsigned one stores -0.0 as 0, and counts that as exact.
 - A NaN loses its sign and payload. An `:ieee` format stores it as the quiet NaN.

@@ -70,12 +70,22 @@ These hold for every supported format, rounding mode and input. parts/meaning.st
 - Every finite bit pattern survives decoding and encoding again unchanged.
 - Rounding never reverses the order of two values.
 - Decoding gives a pattern's exact value, and encoding gives the pattern that the rounding mode calls for. A value that's in range is never rounded the wrong way, or past another of the format's values, and the three `half` modes give a nearest one.
-- `pack` puts each value's pattern where the layout says, and unpacking gives the rounded values. The report's counts are right, and a number is called exact just when it comes back equal.
-- A proposed format meets the tolerance on every supplied value, and no narrower supported format does.
-- `Format`, `encode`, `pack` and `Packed` fail just when this page says.
+- A NaN is stored with no sign, as the quiet NaN of an `:ieee` format or the one NaN of a `:nan_only` one.
+- `pack` puts each value's pattern where the layout says, in the fewest bytes that have room, and the padding is zero. Unpacking gives the rounded values. The report's counts are right, and a number is called exact just when it comes back equal.
+- A proposed format meets the tolerance on every supplied value, and no narrower supported format does. Packing those values in it succeeds, and each comes back within the tolerance.
+- Of the equally narrow formats that meet the tolerance, none comes before the proposed one in the order that NOTES.md gives, which ends with the bias nearest to the standard one. They have a sign just when some negative value can't be stored as 0. No values, or only zeros, take one bit.
+- `Format` keeps the widths and options that it's given. Options that are left out are as in the table above, and a rounding that's left out is `:half_even`.
+- `Format`, `encode`, `round`, `pack` and `Packed` fail just when this page says. `NanAt` names the first NaN, `WrongSize` has both sizes, and `Unsupported` names a width that's out of range, or else the bias.
 - `pack`, `unpack` and `propose` always finish. Nothing panics, short of running out of memory, unless you give `decode` a pattern that's too wide, or make a negative count or a margin that's negative or NaN.
 
+The proofs stop at the source code. They rely on the claims of Stet's own libraries, and don't cover the machine code that it's built into. "Within the tolerance" is worked out in F64 as described above, and not in exact arithmetic.
+
+## What's checked at run time
+That a pattern given to `decode` fits the width, that a count isn't negative, and that a margin isn't negative or NaN. A call that breaks one of these panics.
+
 ## What's only tested
-- That `Format` keeps the options that it's given, and that the ready-made formats are the standard ones. The 16-, 32- and 64-bit ones are compared with the standard library and the processor.
-- Which format is proposed, of those that are equally narrow.
-- That the padding is zero, which NaN pattern is written, and what the failures and messages say.
+- That the ready-made formats are the standard ones. The 16-, 32- and 64-bit ones are compared with the standard library and the processor.
+- That a margin is 0 if it's left out.
+- That two biases never tie for the nearest, because those that work are consecutive. The search doesn't rely on it.
+- The wording of the messages, and how a format and a report print.
+- That the built vector loops agree with the code for one value. The scripts in test/ try NaNs, infinities, ties and values that are out of range, on over 300 formats in every rounding. They run without AVX-512, and also with it if the machine has it.
