@@ -30,6 +30,18 @@ test "the exponents have to be among an F64's" {
   expect Format(4, 3, bias: each(Int.min_value(), Int.max_value())) fails :bias(_)
 }
 
+test "an exponent field that only holds 0 or NaN doesn't count against the range" {
+  // With no fraction bits, 0 has the lowest field to itself, and NaN has the highest.
+  (low, high) = ((1.0).ldexp(-1022), (1.0).ldexp(1023))
+  format = Format(11, 0, specials: each(:ieee, :nan_only), has_subnormals: each(true, false))
+  expect format.smallest() == low and format.largest() == high
+
+  expect Format(4, 0, bias: -1009, specials: :nan_only).largest() == high
+  expect Format(4, 0, bias: -1010, specials: :nan_only) fails :bias(-1010)
+  expect Format(4, 0, bias: 1023, has_subnormals: false).smallest() == low
+  expect Format(4, 0, bias: 1024, has_subnormals: false) fails :bias(1024)
+}
+
 test "a NaN needs a code of its own" {
   expect Format(4, 1).has_nan() and not Format(4, 0).has_nan()
   expect Format(4, 0, specials: :nan_only).has_nan()

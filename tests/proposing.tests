@@ -90,6 +90,16 @@ test "the ends of an F64's range are within reach" {
     == "unsigned e1m0, bias -1022, finite only, subnormals"
 }
 
+test "a NaN among values of any size doesn't cost a fraction bit" {
+  expect "{propose([1e-300, 1e300, F64.nan()], Tolerance { relative: 0.5 })}"
+    == "unsigned e11m0, bias 1023, NaN only, subnormals"
+
+  // These six, 0 and NaN use up three bits, even at the top of an F64's range.
+  top = each(0, 1022, 1023)
+  values = List.filled_by(6, i => (1.0).ldexp(top - i)) + [F64.nan()]
+  expect propose(values, Tolerance {}).width() == 3
+}
+
 test "one hard value is found wherever it is" {
   var values = List.filled(1000, 1.0)
   values[each(0, 1, 500, 999)] = 1.0 + 1.0 / 1024.0
