@@ -58,9 +58,8 @@ pub fn Format.new(
   claim succeeds
     == (1 <= exponent_bits <= 11 and 0 <= fraction_bits <= 52 and {
       chosen_bias = bias else (1 << (exponent_bits - 1)) - 1
-      lowest_field = Int(has_subnormals)
-      highest_field = (1 << exponent_bits) - 1 - Int(specials is :ieee)
-      lowest_field - chosen_bias >= -1022 and highest_field - chosen_bias <= 1023
+      -1023 <= chosen_bias <= 1023
+        and has_f64_exponents(exponent_bits, fraction_bits, chosen_bias, specials, has_subnormals)
     })
 
   claim if succeeds {

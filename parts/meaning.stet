@@ -47,10 +47,34 @@ pub spec fn Format.unsigned_count(self) -> Int { 1 << (@exponent_bits + @fractio
 
 // How many of those are finite. They come first.
 pub spec fn Format.finite_count(self) -> Int {
-  match @specials {
-    :ieee => @unsigned_count() - (1 << @fraction_bits)
-    :nan_only => @unsigned_count() - 1
-    :finite => @unsigned_count()
+  finite_count_of(@exponent_bits, @fraction_bits, @specials)
+}
+
+pub spec fn finite_count_of(
+  exponent_bits: ExponentBits,
+  fraction_bits: FractionBits,
+  specials: Specials,
+) -> Int {
+  all = 1 << (exponent_bits + fraction_bits)
+  match specials {
+    :ieee => all - (1 << fraction_bits)
+    :nan_only => all - 1
+    :finite => all
+  }
+}
+
+// Whether every normal value of such a format would have an exponent that a normal F64 can have.
+pub spec fn has_f64_exponents(
+  exponent_bits: ExponentBits,
+  fraction_bits: FractionBits,
+  bias: Int,
+  specials: Specials,
+  has_subnormals: Bool,
+) -> Bool {
+  every code in 1..finite_count_of(exponent_bits, fraction_bits, specials) {
+    field = code / pow2(fraction_bits)
+    is_subnormal = has_subnormals and field == 0
+    is_subnormal or -1022 <= field - bias <= 1023
   }
 }
 
