@@ -27,7 +27,7 @@ fn main() {
 demo/main.stet is a longer example.
 
 ## Formats
-`Format(exponent_bits, fraction_bits)` takes 1 to 11 exponent bits and 0 to 52 fraction bits. It fails unless all of the format's exponents lie from -1022 to 1023, so that every value is exactly an F64. These options go by name:
+`Format(exponent_bits, fraction_bits)` takes 1 to 11 exponent bits and 0 to 52 fraction bits. It fails unless the bias is from -1023 to 1023 and every normal value has an exponent from -1022 to 1023, so that every value is exactly an F64. These options go by name:
 
 | Option | Default | Otherwise |
 |-|-|-|

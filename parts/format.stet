@@ -30,7 +30,10 @@ pub type Format {
   pub readonly specials: Specials,
   // Without subnormals, the exponent field 0 is a normal one, except that the code 0 is zero.
   pub readonly has_subnormals: Bool,
-} where lowest_bias(exponent_bits, specials) <= bias <= highest_bias(has_subnormals)
+}
+  where lowest_bias(exponent_bits, fraction_bits, specials)
+    <= bias
+    <= highest_bias(fraction_bits, has_subnormals)
 
 pub Format is Equal
 
@@ -83,9 +86,8 @@ pub fn Format.new(
   exponent = ExponentBits.of(exponent_bits) else fail :exponent_bits(exponent_bits)
   fraction = FractionBits.of(fraction_bits) else fail :fraction_bits(fraction_bits)
   chosen = bias else standard_bias(exponent)
-  if not (lowest_bias(exponent, specials) <= chosen <= highest_bias(has_subnormals)) {
-    fail :bias(chosen)
-  }
+  (low, high) = (lowest_bias(exponent, fraction, specials), highest_bias(fraction, has_subnormals))
+  if not (low <= chosen <= high) { fail :bias(chosen) }
 
   Format {
     is_signed,
@@ -120,13 +122,20 @@ fn standard(
 
 fn standard_bias(exponent_bits: ExponentBits) -> Bias { (1 << (exponent_bits - 1)) - 1 }
 
-fn lowest_bias(exponent_bits: ExponentBits, specials: Specials) -> Int {
-  highest_field = (1 << exponent_bits) - if specials is :ieee { 2 } else { 1 }
+// These two only count the exponent fields that hold a normal value. With no fraction bits, a field
+// has just one code, so a NaN or a 0 takes all of it.
+fn lowest_bias(
+  exponent_bits: ExponentBits,
+  fraction_bits: FractionBits,
+  specials: Specials,
+) -> Int {
+  is_top_special = specials is :ieee or specials is :nan_only and fraction_bits == 0
+  highest_field = (1 << exponent_bits) - if is_top_special { 2 } else { 1 }
   highest_field - max_exponent
 }
 
-fn highest_bias(has_subnormals: Bool) -> Bias {
-  lowest_normal_field = if has_subnormals { 1 } else { 0 }
+fn highest_bias(fraction_bits: FractionBits, has_subnormals: Bool) -> Bias {
+  lowest_normal_field = if has_subnormals or fraction_bits == 0 { 1 } else { 0 }
   lowest_normal_field - min_exponent
 }
 

@@ -219,8 +219,12 @@ spec fn are_best_first(shapes: [Shape]) -> Bool {
   }
 }
 
+fn Shape.lowest_bias(self) -> Int { lowest_bias(@exponent_bits, @fraction_bits, @specials) }
+
+fn Shape.highest_bias(self) -> Bias { highest_bias(@fraction_bits, @has_subnormals) }
+
 fn Shape.with_bias(self, bias: Bias) -> Format {
-  require lowest_bias(@exponent_bits, @specials) <= bias <= highest_bias(@has_subnormals)
+  require @lowest_bias() <= bias <= @highest_bias()
 
   Format {
     is_signed: @is_signed,
@@ -313,13 +317,12 @@ fn find_bias(shape: Shape, demand: Demand, edit hard: HardValues) -> Format? {
 
 // Returns the first bias that's worth trying, and the one after the last, by two binary searches.
 fn possible_biases(shape: Shape, demand: Demand) -> (Int, Int) {
-  claim result.0 >= lowest_bias(shape.exponent_bits, shape.specials)
-    and result.1 <= highest_bias(shape.has_subnormals) + 1
+  claim result.0 >= shape.lowest_bias() and result.1 <= shape.highest_bias() + 1
   claim demand.rules_out(shape, -max_exponent, result.0)
     and demand.rules_out(shape, result.1, max_exponent + 1)
 
-  var low = lowest_bias(shape.exponent_bits, shape.specials)
-  var end = highest_bias(shape.has_subnormals) + 1
+  var low = shape.lowest_bias()
+  var end = shape.highest_bias() + 1
 
   var searched = low
   while searched < end {

@@ -24,8 +24,10 @@ fn formats_of(exponent_bits: Int, fraction_bits: Int) -> List<Format> {
   for specials in Specials.all {
     for options in 0..4 {
       (is_signed, has_subnormals) = (options % 2 == 0, options < 2)
-      lowest = (1 << exponent_bits) - 1024 - Int(specials is :ieee)
-      for bias in [lowest, (1 << (exponent_bits - 1)) - 1, 1022 + Int(has_subnormals)] {
+      lacks_top_field = specials is :ieee or specials is :nan_only and fraction_bits == 0
+      lowest = (1 << exponent_bits) - 1024 - Int(lacks_top_field)
+      highest = 1022 + Int(has_subnormals or fraction_bits == 0)
+      for bias in [lowest, (1 << (exponent_bits - 1)) - 1, highest] {
         format = Format(
           exponent_bits, fraction_bits, bias, is_signed, specials, has_subnormals,
         ) catch :bias(_) {

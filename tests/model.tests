@@ -97,12 +97,18 @@ pub fn any_format() -> Format {
   exponent_bits = 1 + Sim.below(11)
   fraction_bits = sim.one_of([Sim.below(53), Sim.below(4), 52])
   is_signed = Sim.below(4) > 0
-  if exponent_bits == 11 { return Format(11, fraction_bits, 1023, is_signed) }
-
   specials = sim.one_of(Specials.all)
   has_subnormals = Sim.below(3) > 0
-  lowest = (1 << exponent_bits) - if specials is :ieee { 1025 } else { 1024 }
-  highest = if has_subnormals { 1023 } else { 1022 }
+  lacks_top_field = specials is :ieee or specials is :nan_only and fraction_bits == 0
+  lowest = (1 << exponent_bits) - if lacks_top_field { 1025 } else { 1024 }
+  highest = if has_subnormals or fraction_bits == 0 { 1023 } else { 1022 }
+
+  // An F64's own exponent bits leave no room for most options.
+  if exponent_bits == 11 {
+    if lowest > highest { return Format(11, fraction_bits, 1023, is_signed) }
+    return Format(11, fraction_bits, 1023, is_signed, specials, has_subnormals)
+  }
+
   bias = sim.one_of([lowest, highest - Sim.below(60), lowest + Sim.below(highest - lowest + 1)])
   Format(exponent_bits, fraction_bits, bias, is_signed, specials, has_subnormals)
 }
