@@ -76,12 +76,12 @@ These hold for every supported format, rounding mode and input. parts/meaning.st
 - Of the equally narrow formats that meet the tolerance, none comes before the proposed one in the order that NOTES.md gives, which ends with the bias nearest to the standard one. They have a sign just when some negative value can't be stored as 0. No values, or only zeros, take one bit.
 - `Format` keeps the widths and options that it's given. Options that are left out are as in the table above, and a rounding that's left out is `:half_even`.
 - `Format`, `encode`, `round`, `pack` and `Packed` fail just when this page says. `NanAt` names the first NaN, `WrongSize` has both sizes, and `Unsupported` names a width that's out of range, or else the bias.
-- `pack`, `unpack` and `propose` always finish. Nothing panics, short of running out of memory, unless you give `decode` a pattern that's too wide, or make a negative count or a margin that's negative or NaN.
+- `pack`, `unpack` and `propose` always finish. Nothing panics, short of running out of memory, unless you give `decode` a pattern that's too wide, or give a count outside 0 to 2^56, or a margin that's negative or NaN.
 
 The proofs stop at the source code. They rely on the claims of Stet's own libraries, and don't cover the machine code that it's built into. "Within the tolerance" is worked out in F64 as described above, and not in exact arithmetic.
 
 ## What's checked at run time
-That a pattern given to `decode` fits the width, that a count isn't negative, and that a margin isn't negative or NaN. A call that breaks one of these panics.
+That a pattern given to `decode` fits the width, that a count is from 0 to 2^56, and that a margin isn't negative or NaN. A call that breaks one of these panics. So if one comes from a file or a user, test it first by `format.has_code(code)`, `Size.of(count)` or `anyfloat.Margin.of(margin)`.
 
 ## What's only tested
 - That the ready-made formats are the standard ones. The 16-, 32- and 64-bit ones are compared with the standard library and the processor.
