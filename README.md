@@ -61,8 +61,10 @@ demo/main.stet is a longer example.
 
 **A tolerance** has an `absolute` margin and a `relative` one, which are 0 if left out. A finite `x` may be stored as a finite `y` if `|y - x| <= absolute` or `|y - x| <= relative * |x|`, worked out in F64. An infinity or a NaN has to stay what it is. A proposal fits just the data that it was given, and may have no room for anything larger.
 
+Values below 1e-308, as in a tail that decays to 0, can force a proposal to have up to 52 fraction bits. A relative margin on the very smallest is also coarse, and can allow up to twice the error that you asked for. If such values may be stored as 0, say so with `absolute: 1e-307`.
+
 ## Speed
-On one core of a Xeon with AVX-512, packing takes about 5 ns a value and unpacking about 3, where copying the array takes 2. A proposal for ten million values takes about 0.1 s. Without AVX-512, packing and unpacking are somewhat slower, and a proposal takes three or four times as long. To time it yourself, run `stet build bench/main.stet -o tmp/bench && tmp/bench`.
+On one core of a Xeon with AVX-512, packing takes about 5 ns a value and unpacking about 3, where copying the array takes 2. A proposal for ten million values takes about 0.1 s, and one for just a few can take 30 ms if it needs many fraction bits. Without AVX-512, packing and unpacking are somewhat slower, and a proposal takes three or four times as long. To time it yourself, run `stet build bench/main.stet -o tmp/bench && tmp/bench`.
 
 ## What's proved
 These hold for every supported format, rounding mode and input. parts/meaning.stet defines a pattern's value and each rounding in exact arithmetic, and parts/laws.stet has the rules that span several calls.
