@@ -1,7 +1,7 @@
 // Turns a code into the F64 that it stands for.
 //
-// This part and the next work on an F64's bits. A *magnitude* is those bits without the sign, and
-// magnitudes are in the same order as the numbers that they stand for.
+// This part and the next two work on an F64's bits. A *magnitude* is those bits without the sign,
+// and magnitudes are in the same order as the numbers that they stand for.
 //
 // Their inline functions run in vector loops. A `match`, a guard, or an `if` on just the format or
 // the rounding would stop those from being vectorized, so they use arithmetic on Bools, and
@@ -33,21 +33,25 @@ pub fn Format.has_code(self, code: u64) -> Bool {
   code >> (@width() - 1) <= 1
 }
 
-// Returns the largest finite value.
+// Returns the largest finite value. With an offset, that's the one farthest from 0, with its sign.
 pub fn Format.largest(self) -> F64 {
   claim @stands_for(@finite_count() - 1, result)
 
-  F64.from_bits(@magnitude_of(@largest_code()))
+  @load(@largest_code())
 }
 
-// Returns the smallest value above 0. Only a format that has just 0 and one special has none.
+// Returns the smallest value above 0. Only a format that has just 0 and one special has none. With
+// an offset, it returns that.
 pub fn Format.smallest(self) -> F64? {
-  claim if result is some(value) {
+  claim if @offset() != 0.0 {
+    result == @offset()
+  } else if result is some(value) {
     @finite_count() > 1 and @stands_for(1, value)
   } else {
     @finite_count() == 1
   }
 
+  if @has_offset() { return @offset() }
   if @largest_code() == 0 { none } else { F64.from_bits(@magnitude_of(1)) }
 }
 
@@ -55,9 +59,10 @@ inline fn Format.load(self, code: u64) -> F64 {
   claim @stands_for(code, result)
   claim never panics
 
-  is_negative = code >= @sign_bit()
-  unsigned = if is_negative { code - @sign_bit() } else { code }
-  finite = @magnitude_of(min(unsigned, @largest_code()))
+  has_sign_bit = code >= @sign_bit()
+  is_negative = has_sign_bit | (@offset_units < 0)
+  unsigned = if has_sign_bit { code - @sign_bit() } else { code }
+  finite = @magnitude_from_offset(min(unsigned, @largest_code()))
   special = if unsigned == @largest_code() + 1 and @has_infinity() { f64_infinity } else { f64_nan }
   magnitude = if unsigned <= @largest_code() { finite } else { special }
   F64.from_bits(if is_negative { magnitude +% f64_sign } else { magnitude })

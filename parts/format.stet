@@ -1,7 +1,8 @@
 // What a format is, and which ones are supported.
 //
 // A *code* is one value's bit pattern. From its highest bit down, it has the sign if there is one,
-// the exponent field and the fraction. Without the sign, a larger code stands for a larger number.
+// the exponent field and the fraction. Without the sign, a larger code stands for a number that's
+// farther from 0.
 
 part of anyfloat
 
@@ -30,14 +31,17 @@ pub type Format {
   pub readonly specials: Specials,
   // Without subnormals, the exponent field 0 is a normal one, except that the code 0 is zero.
   pub readonly has_subnormals: Bool,
+  // The offset, in units. An F64 here would stop a Format from being a Map's key.
+  offset_units: Int where -(1 << 53) < it < 1 << 53 = 0,
 }
   where lowest_bias(exponent_bits, fraction_bits, specials)
     <= bias
     <= highest_bias(fraction_bits, has_subnormals)
+  claim @offset_units == 0 or @has_room_for(@offset_size())
 
 pub Format is Equal
 
-pub type Unsupported = exponent_bits(Int) | fraction_bits(Int) | bias(Int)
+pub type Unsupported = exponent_bits(Int) | fraction_bits(Int) | bias(Int) | offset(F64)
 
 pub Unsupported is Shown {
   fn text(self) -> Text {
@@ -45,11 +49,15 @@ pub Unsupported is Shown {
       :exponent_bits(n) => "a format needs 1 to {max_exponent_bits} exponent bits, not {n}"
       :fraction_bits(n) => "a format needs 0 to {max_fraction_bits} fraction bits, not {n}"
       :bias(n) => "with a bias of {n}, the format has exponents that an F64 doesn't"
+      :offset(x) =>
+        "an offset of {x} needs an unsigned format whose finite values are then all F64s, "
+          + "and whole numbers of units below 2^53"
     }
   }
 }
 
-// Whatever is left out is as in IEEE 754, where the bias is 2^(exponent_bits - 1) - 1.
+// Whatever is left out is as in IEEE 754, where the bias is 2^(exponent_bits - 1) - 1. With an
+// offset, the values start there and run away from 0.
 pub fn Format.new(
   exponent_bits: Int,
   fraction_bits: Int,
@@ -57,8 +65,9 @@ pub fn Format.new(
   is_signed: Bool = true,
   specials: Specials = :ieee,
   has_subnormals: Bool = true,
+  offset: F64 = 0.0,
 ) -> Format fails Unsupported {
-  claim succeeds
+  claim (succeeds or fails :offset(_))
     == (1 <= exponent_bits <= 11 and 0 <= fraction_bits <= 52 and {
       chosen_bias = bias else (1 << (exponent_bits - 1)) - 1
       -1023 <= chosen_bias <= 1023
@@ -72,6 +81,19 @@ pub fn Format.new(
       and result.is_signed == is_signed
       and result.specials == specials
       and result.has_subnormals == has_subnormals
+      and result.offset() == offset
+  }
+
+  // Once the rest is supported, an offset is refused just when it has to be.
+  claim every format: Format {
+    if format.exponent_bits == exponent_bits
+        and format.fraction_bits == fraction_bits
+        and format.bias == (bias else (1 << (exponent_bits - 1)) - 1)
+        and format.is_signed == is_signed
+        and format.specials == specials
+        and format.has_subnormals == has_subnormals {
+      succeeds == (offset == 0.0 or format.can_start_at(offset))
+    }
   }
 
   // A failure names a number that's at fault.
@@ -83,13 +105,15 @@ pub fn Format.new(
       and n == (bias else (1 << (exponent_bits - 1)) - 1)
   }
 
+  claim if fails :offset(x) { identical(x, offset) }
+
   exponent = ExponentBits.of(exponent_bits) else fail :exponent_bits(exponent_bits)
   fraction = FractionBits.of(fraction_bits) else fail :fraction_bits(fraction_bits)
   chosen = bias else standard_bias(exponent)
   (low, high) = (lowest_bias(exponent, fraction, specials), highest_bias(fraction, has_subnormals))
   if not (low <= chosen <= high) { fail :bias(chosen) }
 
-  Format {
+  format = Format {
     is_signed,
     exponent_bits: exponent,
     fraction_bits: fraction,
@@ -97,6 +121,15 @@ pub fn Format.new(
     specials,
     has_subnormals,
   }
+
+  if offset == 0.0 { return format }
+  if offset.is_finite()
+      and format.starting_near(offset) is some(moved)
+      and moved.offset() == offset {
+    return moved
+  }
+
+  fail :offset(offset)
 }
 
 pub const binary64: Format = standard(11, 52, :ieee)
@@ -148,7 +181,8 @@ pub fn Format.width(self) -> Width {
 }
 
 pub fn Format.has_infinity(self) -> Bool {
-  claim result == @stands_for(@finite_count(), F64.infinity())
+  claim result
+    == @stands_for(@finite_count(), if @runs_negative() { -F64.infinity() } else { F64.infinity() })
 
   @specials is :ieee
 }
@@ -174,6 +208,7 @@ pub Format is Shown {
     }
 
     small = if @has_subnormals { "subnormals" } else { "no subnormals" }
-    "{sign} e{@exponent_bits}m{@fraction_bits}, bias {@bias}, {specials}, {small}"
+    offset = if @has_offset() { ", offset {@offset()}" } else { "" }
+    "{sign} e{@exponent_bits}m{@fraction_bits}, bias {@bias}, {specials}, {small}{offset}"
   }
 }

@@ -28,8 +28,8 @@ pub spec fn f64_size(magnitude: Int) -> Int {
   if field == 0 { fraction } else { (one + fraction) * pow2(field - 1) }
 }
 
-// The size of a code without its sign. It carries on past the largest code, as if there were no
-// specials and the exponent field had no end.
+// The size of a code without its sign or the offset. It carries on past the largest code, as if
+// there were no specials and the exponent field had no end.
 pub spec fn Format.code_size(self, code: Int) -> Int {
   opaque
 
@@ -78,15 +78,36 @@ pub spec fn has_f64_exponents(
   }
 }
 
+// A unit is 2^(1 - bias - fraction bits), or half of that without subnormals.
+pub spec fn Format.unit_size(self) -> Int {
+  pow2(1 - @bias - @fraction_bits - Int(not @has_subnormals) + 1074)
+}
+
+pub spec fn Format.offset_size(self) -> Int { max(@offset_units, -@offset_units) * @unit_size() }
+
+// Whether the offset is negative, so that all of the values are.
+pub spec fn Format.runs_negative(self) -> Bool { @offset_units < 0 }
+
+// Whether an offset of this size would leave every finite value less than 2^53 units from zero,
+// and less than 2^1024, where an F64's range ends.
+pub spec fn Format.has_room_for(self, size: Int) -> Bool {
+  farthest = size + @code_size(@finite_count() - 1)
+  not @is_signed and farthest < (1 << 53) * @unit_size() and farthest < pow2(1024 + 1074)
+}
+
+pub spec fn Format.can_start_at(self, offset: F64) -> Bool {
+  offset.is_finite() and size_of(offset) % @unit_size() == 0 and @has_room_for(size_of(offset))
+}
+
 pub spec fn Format.without_sign(self, code: Int) -> Int {
   if code >= @unsigned_count() { code - @unsigned_count() } else { code }
 }
 
 pub spec fn Format.stands_for(self, code: Int, value: F64) -> Bool {
   unsigned = @without_sign(code)
-  has_right_sign = has_minus(value) == (code >= @unsigned_count())
+  has_right_sign = has_minus(value) == (code >= @unsigned_count() or @runs_negative())
   if unsigned < @finite_count() {
-    value.is_finite() and has_right_sign and size_of(value) == @code_size(unsigned)
+    value.is_finite() and has_right_sign and size_of(value) == @offset_size() + @code_size(unsigned)
   } else if unsigned == @finite_count() and @specials is :ieee {
     not value.is_finite() and not value.is_nan() and has_right_sign
   } else {

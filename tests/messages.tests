@@ -10,6 +10,9 @@ test "an unsupported format says which number is wrong" {
   expect message_of(() => Format(4, -1)) == "a format needs 0 to 52 fraction bits, not -1"
   expect message_of(() => Format(4, 3, bias: 1024))
     == "with a bias of 1024, the format has exponents that an F64 doesn't"
+  expect message_of(() => Format(2, 2, is_signed: false, offset: 1000.1))
+    == "an offset of 1000.1 needs an unsigned format whose finite values are then all F64s, "
+      + "and whole numbers of units below 2^53"
 }
 
 test "a NaN that's refused says where it is" {

@@ -12,7 +12,8 @@ pub fn exact(x: F64) -> Integer {
   Integer.from_int(whole).shl(unit_bits + exponent - 53)
 }
 
-// Returns what a code without its sign stands for, as if no code were set aside for a special.
+// Returns what a code without its sign stands for, as if there were no offset, and no code were set
+// aside for a special.
 pub fn value(format: Format, code: u64) -> Integer {
   one = 1 << format.fraction_bits
   field = Int(code / u64(one))
@@ -38,6 +39,38 @@ pub fn finite_count(format: Format) -> u64 {
 }
 
 pub fn sign_bit(format: Format) -> u64 { u64(1) << (format.exponent_bits + format.fraction_bits) }
+
+// Returns what a finite code of a format with an offset stands for.
+pub fn value_from_offset(format: Format, code: u64) -> Integer {
+  offset = exact(format.offset())
+  if format.offset() < 0.0 {
+    offset.sub(value(format, code))
+  } else {
+    offset.add(value(format, code))
+  }
+}
+
+pub fn unit_exponent(format: Format) -> Int {
+  1 - format.bias - format.fraction_bits - Int(not format.has_subnormals)
+}
+
+// Returns whether a format with no offset may be given this one, which isn't 0.
+pub fn accepts(format: Format, offset: F64) -> Bool {
+  if format.is_signed or not offset.is_finite() { return false }
+  shift = unit_bits + unit_exponent(format)
+  size = exact(offset).abs()
+  farthest = size.add(value(format, finite_count(format) - 1))
+  size.shr(shift).shl(shift) == size
+    and farthest.compare(Integer.from_int(1 << 53).shl(shift)) < 0
+    and farthest.compare(exact(F64.max_value())) <= 0
+}
+
+pub fn with_offset(format: Format, offset: F64) -> Format {
+  Format(
+    format.exponent_bits, format.fraction_bits, format.bias, format.is_signed, format.specials,
+    format.has_subnormals, offset,
+  )
+}
 
 // Encodes a finite value, by searching for the codes on either side of it.
 pub fn encode(format: Format, x: F64, rounding: Round) -> Encoded {
@@ -96,7 +129,10 @@ pub fn formats_of(width: Int, biases: [Int]) -> List<Format> {
 pub fn any_format() -> Format {
   exponent_bits = 1 + Sim.below(11)
   fraction_bits = sim.one_of([Sim.below(53), Sim.below(4), 52])
-  is_signed = Sim.below(4) > 0
+  any_format_with(exponent_bits, fraction_bits, is_signed: Sim.below(4) > 0)
+}
+
+fn any_format_with(exponent_bits: Int, fraction_bits: Int, is_signed: Bool) -> Format {
   specials = sim.one_of(Specials.all)
   has_subnormals = Sim.below(3) > 0
   lacks_top_field = specials is :ieee or specials is :nan_only and fraction_bits == 0
@@ -111,6 +147,29 @@ pub fn any_format() -> Format {
 
   bias = sim.one_of([lowest, highest - Sim.below(60), lowest + Sim.below(highest - lowest + 1)])
   Format(exponent_bits, fraction_bits, bias, is_signed, specials, has_subnormals)
+}
+
+// Draws a format and an offset that's often near a limit, on either side of it.
+pub fn any_format_and_offset() -> (Format, F64) {
+  exponent_bits = 1 + Sim.below(6)
+  widest = max(54 - (1 << exponent_bits), 0)
+  fraction_bits = sim.one_of([Sim.below(4), Sim.below(widest + 1), max(widest - Sim.below(3), 0)])
+  format = any_format_with(exponent_bits, fraction_bits, is_signed: Sim.below(20) == 0)
+
+  exponent = unit_exponent(format)
+  room = (1.0).ldexp(min(53, 1024 - exponent)) - format.largest().ldexp(-exponent)
+  anywhere = F64((Sim.below(1 << 27) << 26 | Sim.below(1 << 26)) >> Sim.below(53))
+  units = sim.one_of([F64(1 + Sim.below(3)), anywhere, room - F64(Sim.below(4)), anywhere + 0.5])
+  (format, units.ldexp(exponent) * sim.one_of([1.0, -1.0]))
+}
+
+pub fn any_format_with_offset() -> Format {
+  for _ in 0..20 {
+    (format, offset) = any_format_and_offset()
+    if offset != 0.0 and accepts(format, offset) { return with_offset(format, offset) }
+  }
+
+  Format(1, 0, is_signed: false, offset: 2.0)
 }
 
 // Draws a finite code without a sign, and often one near an end or a power of two.

@@ -1,0 +1,83 @@
+// Moves a magnitude out by a format's offset, and back.
+//
+// The offset and every value are whole numbers of units below 2^53, so their sums are F64s too. A
+// *scale* is the exponent of a step, counted from the smallest F64's: a step is 2^(scale - 1074).
+//
+// The inline functions here run in vector loops, as decoding's do.
+
+part of anyfloat
+
+// An F64 holds any whole number of steps that has up to this many bits.
+const f64_precision = 53
+
+// A step of this scale is 2^1024, which is just beyond an F64's range.
+const infinite_scale = 2098
+
+type Scale = Int where 0 <= it <= infinite_scale
+
+// Returns where the format's values start, which is 0 if it has no offset.
+pub fn Format.offset(self) -> F64 {
+  claim result.is_finite() and size_of(result) == @offset_size()
+  claim has_minus(result) == @runs_negative()
+
+  F64.from_bits(@offset_magnitude() + u64(@offset_units < 0) * f64_sign)
+}
+
+inline fn Format.has_offset(self) -> Bool { @offset_units != 0 }
+
+inline fn Format.offset_magnitude(self) -> u64 {
+  claim result < f64_infinity and f64_size(result) == @offset_size()
+
+  magnitude_of_steps(u64(@offset_units.abs()), @unit_scale())
+}
+
+inline fn Format.unit_scale(self) -> Scale {
+  claim pow2(result) == @unit_size()
+
+  1074 + Int(@has_subnormals) - @bias - @fraction_bits
+}
+
+// Returns the format with a finite offset, which is first rounded toward 0 to a whole number of
+// units. There's none if that leaves 0, or an offset that the format can't have.
+fn Format.starting_near(self, offset: F64) -> Format? {
+  proved require offset.is_finite()
+
+  units = steps_in(offset.bits() % f64_sign, @unit_scale())
+  span = steps_in(@magnitude_of(@largest_code()), @unit_scale())
+  limit = u64(1) << min(f64_precision, infinite_scale - @unit_scale())
+  if @is_signed or units == 0 or units + span >= limit { return none }
+  Format { ..self, offset_units: if offset < 0.0 { -Int(units) } else { Int(units) } }
+}
+
+// Returns the magnitude of a finite code's value, with the offset added.
+inline fn Format.magnitude_from_offset(self, code: u64) -> u64 {
+  proved require code <= @largest_code()
+  claim result < f64_infinity and f64_size(result) == @offset_size() + @code_size(code)
+
+  magnitude = @magnitude_of(code)
+  if not @has_offset() { return magnitude }
+  units = steps_in(magnitude, @unit_scale()) +% u64(@offset_units.abs())
+  magnitude_of_steps(units, @unit_scale())
+}
+
+// Returns the scale of an F64's last bit.
+inline fn scale_of(magnitude: u64) -> Int { max(Int(magnitude >> f64_fraction_bits) - 1, 0) }
+
+// Returns how many whole steps a magnitude has. Counts of 2^54 or more aren't told apart.
+inline fn steps_in(magnitude: u64, scale: Scale) -> u64 {
+  claim min(result, 1 << 54) == min(f64_size(magnitude) / pow2(scale), 1 << 54)
+  claim result < 1 << 55
+
+  own_scale = scale_of(magnitude)
+  significand = magnitude -% u64(own_scale) *% f64_leading_one
+  (significand <<% (own_scale - scale).clamp(0, 2)) >> (scale - own_scale).clamp(0, 63)
+}
+
+// Returns the magnitude of this many steps.
+inline fn magnitude_of_steps(count: u64, scale: Scale) -> u64 {
+  proved require count <= 1 << f64_precision
+  claim f64_size(result) == count * pow2(scale)
+
+  lift = min(max(f64_precision - count.bit_width(), 0), scale)
+  if count == 0 { 0 } else { (count <<% lift) +% u64(scale - lift) *% f64_leading_one }
+}
