@@ -5,7 +5,7 @@ part of anyfloat
 // What storing a value did to it.
 // - `exact`: nothing, unless it was -0.0 and the format has no sign
 // - `rounded`: it became one of the format's values on either side of it, other than 0
-// - `vanished`: it was too small, and became 0
+// - `vanished`: it was too small, and became 0, which a format with an offset doesn't have
 // - `overflowed`: it was outside the format's range, and became an infinity or the end of the range
 pub type Outcome = exact | rounded | vanished | overflowed
 
@@ -65,8 +65,13 @@ inline fn Format.store(self, value: F64, rounding: Round) -> Stored {
 
   is_negative = value.bits() >= f64_sign
   magnitude = value.bits() % f64_sign
-  unsigned = @store_magnitude(magnitude, is_negative, rounding)
+  unsigned = @store_magnitude(@distance_from_offset(magnitude), is_negative, rounding)
   if magnitude > f64_infinity { return Stored { code: @nan_code() } }
+  if @has_offset() {
+    is_short = (is_negative != (@offset_units < 0)) | (magnitude < @offset_magnitude())
+    return if is_short { Stored { code: 0, has_overflowed: true } } else { unsigned }
+  }
+
   if is_negative and not @is_signed { return Stored { code: 0, has_overflowed: magnitude > 0 } }
   Stored { ..unsigned, code: unsigned.code + if is_negative { @sign_bit() } else { 0 } }
 }
@@ -105,7 +110,8 @@ inline fn Format.store_magnitude(
   }
 
   is_changed = place.twice_past > 0
-  Stored { code, is_rounded: is_changed and code > 0, has_vanished: is_changed and code == 0 }
+  is_zero = code == 0 and not @has_offset()
+  Stored { code, is_rounded: is_changed and not is_zero, has_vanished: is_changed and is_zero }
 }
 
 // Where a magnitude lies among a format's values, if its exponents went on without end. `below` is

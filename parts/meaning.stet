@@ -137,7 +137,7 @@ pub spec fn Format.goes_past(
   }
 }
 
-// Whether a finite size gets this code without a sign, and this outcome.
+// Whether a finite size, counted from the offset, gets this code without a sign, and this outcome.
 pub spec fn Format.rounds_to(
   self,
   size: Int,
@@ -153,11 +153,18 @@ pub spec fn Format.rounds_to(
     return outcome == :overflowed and code == largest + Int(is_infinite)
   }
 
+  is_zero = code == 0 and @offset_units == 0
   0 <= code <= largest
     and (code == 0 or @goes_past(code - 1, size, is_negative, rounding))
     and not @goes_past(code, size, is_negative, rounding)
     and outcome
-      == if size == @code_size(code) { :exact } else if code == 0 { :vanished } else { :rounded }
+      == if size == @code_size(code) { :exact } else if is_zero { :vanished } else { :rounded }
+}
+
+// Whether a number has a sign that the format doesn't, or is nearer to 0 than the offset.
+pub spec fn Format.is_short_of_range(self, value: F64) -> Bool {
+  not @is_signed and has_minus(value) != @runs_negative()
+    or value.is_finite() and size_of(value) < @offset_size()
 }
 
 pub spec fn Format.encodes_as(
@@ -177,13 +184,14 @@ pub spec fn Format.encodes_as(
   }
 
   is_negative = has_minus(value)
-  if is_negative and not @is_signed {
-    return code == 0 and outcome == if value == 0.0 { :exact } else { :overflowed }
+  if @is_short_of_range(value) {
+    is_kept = value == 0.0 and @offset_units == 0
+    return code == 0 and outcome == if is_kept { :exact } else { :overflowed }
   }
 
-  unsigned = if is_negative { code - @unsigned_count() } else { code }
+  unsigned = if is_negative and @is_signed { code - @unsigned_count() } else { code }
   if value.is_finite() {
-    @rounds_to(size_of(value), is_negative, rounding, unsigned, outcome)
+    @rounds_to(size_of(value) - @offset_size(), is_negative, rounding, unsigned, outcome)
   } else if @specials is :ieee {
     unsigned == @finite_count() and outcome == :exact
   } else {

@@ -60,6 +60,26 @@ inline fn Format.magnitude_from_offset(self, code: u64) -> u64 {
   magnitude_of_steps(units, @unit_scale())
 }
 
+// Returns the magnitude of how far a value is past the offset, or 0 if it's short of it. That's
+// exact up to 2^53 units, and stops there, since anything from there on overflows alike.
+inline fn Format.distance_from_offset(self, magnitude: u64) -> u64 {
+  proved require magnitude < f64_sign
+  claim result <= magnitude
+  claim if magnitude >= f64_infinity or not @has_offset() {
+    result == magnitude
+  } else {
+    f64_size(result) == min(max(f64_size(magnitude) - @offset_size(), 0), (1 << 53) * @unit_size())
+  }
+
+  if not @has_offset() { return magnitude }
+
+  // Both are whole numbers of steps this small, so nothing is rounded.
+  scale = min(scale_of(magnitude), @unit_scale())
+  (steps, start) = (steps_in(magnitude, scale), steps_in(@offset_magnitude(), scale))
+  distance = magnitude_of_steps(min(max(steps, start) -% start, 1 << f64_precision), scale)
+  if magnitude < f64_infinity { distance } else { magnitude }
+}
+
 // Returns the scale of an F64's last bit.
 inline fn scale_of(magnitude: u64) -> Int { max(Int(magnitude >> f64_fraction_bits) - 1, 0) }
 

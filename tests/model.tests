@@ -74,10 +74,12 @@ pub fn with_offset(format: Format, offset: F64) -> Format {
 
 // Encodes a finite value, by searching for the codes on either side of it.
 pub fn encode(format: Format, x: F64, rounding: Round) -> Encoded {
-  if x < 0.0 and not format.is_signed { return Encoded { code: 0, outcome: :overflowed } }
+  offset = format.offset()
+  is_short = if offset < 0.0 { x > offset } else { x < offset and not format.is_signed }
+  if is_short { return Encoded { code: 0, outcome: :overflowed } }
   is_negative = x.bits() >> 63 == 1
   sign = if is_negative and format.is_signed { sign_bit(format) } else { 0 }
-  size = exact(x).abs()
+  size = exact(x).sub(exact(offset)).abs()
   count = finite_count(format)
 
   var below = u64(0), high = count
@@ -97,7 +99,10 @@ pub fn encode(format: Format, x: F64, rounding: Round) -> Encoded {
   }
 
   if under.is_zero() { return Encoded { code: sign + code, outcome: :exact } }
-  Encoded { code: sign + code, outcome: if code == 0 { :vanished } else { :rounded } }
+  Encoded {
+    code: sign + code,
+    outcome: if code == 0 and offset == 0.0 { :vanished } else { :rounded },
+  }
 }
 
 // Returns every supported format of a width that has one of these biases.
@@ -196,5 +201,5 @@ pub fn any_value(format: Format) -> F64 {
   between = low + gap * (F64(Sim.below(1000)) / 1000.0)
   x = sim.one_of([low, low + gap / 2.0, low + gap, between, anywhere])
   nudged = x.nextafter(sim.one_of([x, 0.0, F64.infinity()]))
-  min(nudged, F64.max_value()) * sim.one_of([1.0, -1.0])
+  nudged.clamp(-F64.max_value(), F64.max_value()) * sim.one_of([1.0, -1.0])
 }

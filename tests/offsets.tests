@@ -1,5 +1,5 @@
 // Formats that start at an offset.
-import anyfloat { Format }
+import anyfloat { Encoded, Format, Packed, Tolerance }
 import ./model
 
 const infinity = F64.infinity()
@@ -88,4 +88,85 @@ test "with any offset, decoding agrees with the model" (_seed: u64) {
   format = model.any_format_with_offset()
   code = model.any_code(format)
   expect model.exact(format.decode(code)) == model.value_from_offset(format, code)
+}
+
+test "packing from an offset, worked by hand" {
+  format = e2m2(1000.0)
+  (packed, report) = format.pack([1000.0, 1000.1, 1001.3, 1003.75, 999.99, F64.nan()])
+  expect packed.bytes == [0x00, 0xc5, 0xe0]
+  expect "{report}" == "2 exact, 2 rounded, 0 vanished, 2 overflowed"
+  expect "{packed.unpack()}" == "[1000, 1000, 1001.25, Infinity, 1000, NaN]"
+  expect Packed(format, 6, [0x00, 0xc5, 0xe0]).get(2) == 1001.25
+}
+
+test "a tie goes to the even pattern, whatever the offset" {
+  format = e2m2(1000.25)
+  expect format.round(1000.375) == 1000.25 and format.round(1000.625) == 1000.75
+  expect format.round((1000.375).nextafter(infinity)) == 1000.5
+}
+
+test "with a negative offset, each rounding goes by the real value" {
+  format = e2m2(-1000.0)
+  expect format.round(-1001.1, each(:floor, :up)) == -1001.25
+  expect format.round(-1001.1, each(:ceiling, :down)) == -1001.0
+  expect format.round(-1001.125, :half_up) == -1001.25
+  expect format.round(-1001.125, :half_down) == -1001.0
+  expect format.encode(-2000.0, :floor) == Encoded { code: 12, outcome: :overflowed }
+  expect format.encode(-2000.0, :ceiling) == Encoded { code: 11, outcome: :overflowed }
+  expect format.round(-2000.0, :floor) == -infinity and format.round(-2000.0, :ceiling) == -1003.5
+}
+
+test "a value that's short of the offset overflows to it" {
+  (sign, rounding) = (each(1.0, -1.0), each(Round.all))
+  format = e2m2(sign * 1000.0)
+  for short in [(1000.0).nextafter(0.0), 999.0, 0.0, -0.0, -1001.0, -infinity] {
+    expect format.encode(sign * short, rounding) == Encoded { code: 0, outcome: :overflowed }
+  }
+
+  expect format.encode(sign * infinity, rounding) == Encoded { code: 12, outcome: :exact }
+}
+
+test "with an offset, a missing infinity or NaN is treated as without one" {
+  format = Format(2, 2, is_signed: false, specials: :finite, offset: -1000.0)
+  expect format.encode(-infinity) == Encoded { code: 15, outcome: :overflowed }
+  expect format.pack([-1000.0, F64.nan()]) fails anyfloat.NanAt { index: 1 }
+}
+
+test "a value beyond 2^53 units can still be rounded into the range" {
+  // The units are 1, and the values are the offset and the powers of two from 1 to 2^30 past it.
+  limit = (1.0).ldexp(53)
+  gap = (1.0).ldexp(30)
+  format = Format(5, 0, bias: 1, is_signed: false, specials: :finite, offset: limit - gap - 1.0)
+  expect format.largest() == limit - 1.0
+  expect format.encode(limit + gap / 2.0 - 2.0) == Encoded { code: 31, outcome: :rounded }
+  expect format.encode(limit + gap / 2.0) == Encoded { code: 31, outcome: :overflowed }
+  expect format.encode(limit + gap - 2.0, :down) == Encoded { code: 31, outcome: :rounded }
+  expect format.encode(limit + gap, :down) == Encoded { code: 31, outcome: :overflowed }
+}
+
+test "a tolerance compares the original value with the one that comes back" {
+  // 1001.3 comes back as 1001.25, which is 0.005% off, though it's 4% of the way from the offset.
+  expect e2m2(1000.0).meets([1001.3], Tolerance { relative: 0.0001 })
+  expect not e2m2(1000.0).meets([1001.3], Tolerance { relative: 0.00004 })
+  expect e2m2(1000.0).meets([999.5], Tolerance { absolute: 0.5 })
+  expect not e2m2(1000.0).meets([0.0], Tolerance { absolute: 0.5 })
+}
+
+test "with any offset, encoding agrees with the model" (rounding: Round, _seed: u64) {
+  format = model.any_format_with_offset()
+  for _ in 0..8 {
+    x = model.any_value(format)
+    expect format.encode(x, rounding) == model.encode(format, x, rounding)
+  }
+}
+
+test "with any offset, a finite code survives, and order is kept" (rounding: Round, _seed: u64) {
+  format = model.any_format_with_offset()
+  code = model.any_code(format)
+  expect format.encode(format.decode(code), rounding) == Encoded { code, outcome: :exact }
+
+  x = model.any_value(format)
+  for y in [x.nextafter(0.0), model.any_value(format), 0.0, infinity, -infinity] {
+    expect format.round(min(x, y), rounding) <= format.round(max(x, y), rounding)
+  }
 }

@@ -81,6 +81,16 @@ test "any format matches a plain packer" (rounding: Round, count: u8, others: Li
   )
 }
 
+test "so does one with an offset" (rounding: Round, count: u8, others: List<F64>) {
+  format = model.any_format_with_offset()
+  hard = List.filled_by(count % 40, _ => model.any_value(format))
+  expect_plain_packing(
+    format,
+    hard + others.filter(x => format.has_nan() or not x.is_nan()),
+    rounding,
+  )
+}
+
 test "every width matches a plain packer, on a long array" {
   width = each(1..=64)
   is_signed = width % 2 == 0
