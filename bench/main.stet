@@ -25,6 +25,11 @@ fn main() {
     }
   }
 
+  times = values.map(x => 1.8e9 + 1e4 * x.abs())
+  from_offset = Format(1, 16, bias: -14, is_signed: false, specials: :finite, offset: 1.8e9)
+  (packed, _) = time("pack 17 bits, from an offset", () => from_offset.pack(times))
+  if time("unpack", () => packed.unpack()).size != count { panic("a value was lost") }
+
   for tolerance in [Tolerance { absolute: 1e-2 }, Tolerance { relative: 1e-3 }, Tolerance {}] {
     time_proposal("10 values", values[..10], tolerance)
     time_proposal("all values", values, tolerance)

@@ -63,17 +63,29 @@ inline fn Format.store(self, value: F64, rounding: Round) -> Stored {
   claim result.has_one_outcome()
   claim never panics
 
+  if @has_offset() {
+    @store_from_offset(value, rounding)
+  } else {
+    @store_from_zero(value, rounding)
+  }
+}
+
+inline fn Format.store_from_zero(self, value: F64, rounding: Round) -> Stored {
   is_negative = value.bits() >= f64_sign
   magnitude = value.bits() % f64_sign
-  unsigned = @store_magnitude(@distance_from_offset(magnitude), is_negative, rounding)
+  unsigned = @store_magnitude(magnitude, is_negative, rounding)
   if magnitude > f64_infinity { return Stored { code: @nan_code() } }
-  if @has_offset() {
-    is_short = (is_negative != (@offset_units < 0)) | (magnitude < @offset_magnitude())
-    return if is_short { Stored { code: 0, has_overflowed: true } } else { unsigned }
-  }
-
   if is_negative and not @is_signed { return Stored { code: 0, has_overflowed: magnitude > 0 } }
   Stored { ..unsigned, code: unsigned.code + if is_negative { @sign_bit() } else { 0 } }
+}
+
+inline fn Format.store_from_offset(self, value: F64, rounding: Round) -> Stored {
+  is_negative = value.bits() >= f64_sign
+  magnitude = value.bits() % f64_sign
+  stored = @store_magnitude(@distance_from_offset(magnitude), is_negative, rounding)
+  is_short = (is_negative != (@offset_units < 0)) | (magnitude < @offset_magnitude())
+  if magnitude > f64_infinity { return Stored { code: @nan_code() } }
+  if is_short { Stored { code: 0, has_overflowed: true } } else { stored }
 }
 
 inline fn Format.nan_code(self) -> u64 {

@@ -3,7 +3,9 @@
 // The offset and every value are whole numbers of units below 2^53, so their sums are F64s too. A
 // *scale* is the exponent of a step, counted from the smallest F64's: a step is 2^(scale - 1074).
 //
-// The inline functions here run in vector loops, as decoding's do.
+// The inline functions here run in vector loops, as decoding's do. Each of those loops is built
+// twice, in the two arms of an `if @has_offset()`, which settles the same test inside it. That
+// keeps it vectorized, and a format with no offset pays nothing.
 
 part of anyfloat
 
@@ -60,24 +62,26 @@ inline fn Format.magnitude_from_offset(self, code: u64) -> u64 {
   magnitude_of_steps(units, @unit_scale())
 }
 
-// Returns the magnitude of how far a value is past the offset, or 0 if it's short of it. That's
-// exact up to 2^53 units, and stops there, since anything from there on overflows alike.
+// Returns the magnitude of how far a value is past the offset. That's exact up to 2^53 units, and
+// stops there, since anything from there on overflows alike. For a value that's short of the
+// offset, the result means nothing.
 inline fn Format.distance_from_offset(self, magnitude: u64) -> u64 {
-  proved require magnitude < f64_sign
-  claim result <= magnitude
-  claim if magnitude >= f64_infinity or not @has_offset() {
-    result == magnitude
-  } else {
-    f64_size(result) == min(max(f64_size(magnitude) - @offset_size(), 0), (1 << 53) * @unit_size())
-  }
+  spec distance = f64_size(magnitude) - @offset_size()
 
-  if not @has_offset() { return magnitude }
+  proved require magnitude < f64_sign
+  claim result < f64_sign
+  claim if magnitude >= f64_infinity {
+    result == magnitude
+  } else if distance >= 0 {
+    result < f64_infinity and f64_size(result) == min(distance, (1 << 53) * @unit_size())
+  }
 
   // Both are whole numbers of steps this small, so nothing is rounded.
   scale = min(scale_of(magnitude), @unit_scale())
-  (steps, start) = (steps_in(magnitude, scale), steps_in(@offset_magnitude(), scale))
-  distance = magnitude_of_steps(min(max(steps, start) -% start, 1 << f64_precision), scale)
-  if magnitude < f64_infinity { distance } else { magnitude }
+  start = u64(@offset_units.abs()) <<% min(@unit_scale() - scale, 63)
+  steps = min(steps_in(magnitude, scale) -% start, 1 << f64_precision)
+  finite = magnitude_of_steps(steps, scale)
+  if magnitude < f64_infinity { finite } else { magnitude }
 }
 
 // Returns the scale of an F64's last bit.

@@ -137,13 +137,31 @@ simd fn Format.store_block(
 ) {
   require codes.size == values.size
   proved require report.total() + values.size <= 1 << 56
+
+  // The arms are alike on purpose, as parts/offsets.stet explains.
+  simd512.enable()
+  if @has_offset() {
+    @store_each(values, rounding, edit codes, edit report)
+  } else {
+    @store_each(values, rounding, edit codes, edit report)
+  }
+}
+
+inline fn Format.store_each(
+  self,
+  values: [F64],
+  rounding: Round,
+  edit codes: [u64],
+  edit report: Report,
+) {
+  require codes.size == values.size
+  proved require report.total() + values.size <= 1 << 56
   claim report.total() == (old report).total() + values.size
   claim every i, value in values { codes[i] == @store(value, rounding).code }
   claim every outcome: Outcome {
     report.count_of(outcome) == (old report).count_of(outcome) + @tally(values, rounding, outcome)
   }
 
-  simd512.enable()
   var rounded = 0, vanished = 0, overflowed = 0
   for i, value in values {
     invariant rounded == @tally(values[..i], rounding, :rounded)
@@ -214,6 +232,11 @@ simd fn Format.load_block(self, codes: [u64], edit values: List<F64>) {
     @stands_for(codes[i - old values.size], values[i])
   }
 
+  // The arms are alike on purpose, as parts/offsets.stet explains.
   simd512.enable()
-  for code in codes { values.push(@load(code)) }
+  if @has_offset() {
+    for code in codes { values.push(@load(code)) }
+  } else {
+    for code in codes { values.push(@load(code)) }
+  }
 }

@@ -52,9 +52,16 @@ simd fn Format.first_miss(self, values: [F64], tolerance: Tolerance, rounding: R
     every value in values { @keeps(value, tolerance, rounding) }
   }
 
+  // The arms are alike on purpose, as parts/offsets.stet explains.
   simd512.enable()
-  for index, value in values {
-    if not @keeps(value, tolerance, rounding) { return index }
+  if @has_offset() {
+    for index, value in values {
+      if not @keeps(value, tolerance, rounding) { return index }
+    }
+  } else {
+    for index, value in values {
+      if not @keeps(value, tolerance, rounding) { return index }
+    }
   }
 
   none

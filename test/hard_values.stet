@@ -42,6 +42,28 @@ fn formats_of(exponent_bits: Int, fraction_bits: Int) -> List<Format> {
   formats
 }
 
+// Returns the format with each offset that it can have, of a few that are small, and a few that
+// leave no room to spare.
+fn with_offsets(format: Format) -> List<Format> {
+  scale = Int(format.has_subnormals) - format.bias - format.fraction_bits
+  room = (1.0).ldexp(min(53, 1024 - scale)) - format.largest().ldexp(-scale)
+  [1.0, -1001.0, room - 1.0, 2.0 - room].filter_map(units => {
+    moved = Format(
+      format.exponent_bits,
+      format.fraction_bits,
+      format.bias,
+      format.is_signed,
+      format.specials,
+      format.has_subnormals,
+      offset: units.ldexp(scale),
+    ) catch _ {
+      return none
+    }
+
+    moved
+  })
+}
+
 fn hard_value(format: Format, edit rng: random.Rng) -> F64 {
   (largest, smallest) = (format.largest(), format.smallest() else 1.0)
   code = rng.next() >> (64 - format.width())
@@ -97,18 +119,15 @@ fn check_packing(format: Format, values: [F64], rounding: Round) -> Report {
   report
 }
 
-// Puts each value among zeros, which any format keeps, so that it alone decides. They take turns in
-// each lane.
+// Puts each value among copies of the offset, which the format keeps, so that it alone decides.
+// They take turns in each lane.
 fn check_meeting(format: Format, values: [F64], tolerance: Tolerance, rounding: Round) {
   for i, value in values {
-    var among_zeros = [0.0; 71]
-    among_zeros[i % among_zeros.size] = value
+    var among_kept = [format.offset(); 71]
+    among_kept[i % among_kept.size] = value
     is_kept = (format.has_nan() or not value.is_nan())
       and tolerance.allows(value, format.round(value, rounding))
-    demand(
-      format.meets(among_zeros, tolerance, rounding) == is_kept,
-      "meets is wrong about {value}",
-    )
+    demand(format.meets(among_kept, tolerance, rounding) == is_kept, "meets is wrong about {value}")
   }
 }
 
@@ -138,7 +157,7 @@ fn check(format: Format, rounding: Round, edit rng: random.Rng) -> Report {
   tolerance = Tolerance { relative: [0.0, 0.01, 0.5, infinity][rng.below(4)] }
   check_meeting(format, values[..200] + [F64.nan()], tolerance, rounding)
   if not format.has_nan() { check_refusal(format, values, rng.below(count), rounding) }
-  if format.width() <= 16 { check_proposal(format, values, rounding) }
+  if format.width() <= 16 and format.offset() == 0.0 { check_proposal(format, values, rounding) }
   check_packing(format, values, rounding)
 }
 
@@ -159,7 +178,7 @@ fn check_against_processor(edit rng: random.Rng) {
 fn main() {
   var rng = random.new(11)
   check_against_processor(edit rng)
-  formats = [
+  from_zero = [
     (1, 0),
     (1, 1),
     (2, 1),
@@ -172,6 +191,8 @@ fn main() {
     (11, 0),
     (11, 52),
   ].flat_map(((exponent_bits, fraction_bits)) => formats_of(exponent_bits, fraction_bits))
+  formats = from_zero + (from_zero + formats_of(1, 51)).flat_map(with_offsets)
+  demand(formats.count(format => format.offset() != 0.0) > 300, "few formats have an offset")
   for rounding in Round.all {
     reports = formats.map(format => check(format, rounding, edit rng) catch Mismatch(e) {
       fail Mismatch { what: "{format}, {rounding}: {e}" }
