@@ -99,6 +99,12 @@ pub spec fn Format.can_start_at(self, offset: F64) -> Bool {
   offset.is_finite() and size_of(offset) % @unit_size() == 0 and @has_room_for(size_of(offset))
 }
 
+// Whether the offset is this number, rounded toward 0 to a whole number of units.
+pub spec fn Format.starts_near(self, start: F64) -> Bool {
+  has_minus(start) == @runs_negative()
+    and @offset_size() <= size_of(start) < @offset_size() + @unit_size()
+}
+
 pub spec fn Format.without_sign(self, code: Int) -> Int {
   if code >= @unsigned_count() { code - @unsigned_count() } else { code }
 }

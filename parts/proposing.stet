@@ -3,6 +3,9 @@
 // It tries the formats in order of width. There are millions, so it skips the biases whose range
 // misses the largest or the smallest value. It also remembers each value that has ruled a format
 // out, and only reads all of the data for a format that none of those rules out.
+//
+// A bias leaves just one offset to try, and there are only 53 biases for which that isn't 0 or too
+// many units.
 
 part of anyfloat
 
@@ -71,23 +74,36 @@ inline fn Format.keeps(self, value: F64, tolerance: Tolerance, rounding: Round) 
   @can_hold(value) and tolerance.allows(value, @load(@store(value, rounding).code))
 }
 
-// Returns a format that meets the tolerance, and is as narrow as any that does. Of those, it has
-// the fewest exponent bits, then IEEE 754's specials and subnormals if it can, and then the bias
-// that's nearest to the standard one.
-pub fn propose(values: [F64], tolerance: Tolerance, rounding: Round = :half_even) -> Format {
+// Returns a format that meets the tolerance, and is as narrow as any candidate that does. Of those,
+// it has no offset if it can, then the fewest exponent bits, then IEEE 754's specials and
+// subnormals if it can, and then the bias that's nearest to the standard one, or the lower of two.
+//
+// The candidates are the formats with no offset. With `may_use_offset`, if the finite values are
+// all above 0 or all below it, each unsigned format is also tried with one offset: the finite value
+// nearest to 0, rounded toward 0 to a whole number of its units. No other offsets are searched.
+pub fn propose(
+  values: [F64],
+  tolerance: Tolerance,
+  rounding: Round = :half_even,
+  may_use_offset: Bool = false,
+) -> Format {
   claim terminates
-  claim result.meets(values, tolerance, rounding)
+  claim result.is_candidate(values, may_use_offset) and result.meets(values, tolerance, rounding)
   claim every other: Format {
-    if other.width() < result.width() { not other.meets(values, tolerance, rounding) }
-  }
-
-  claim every other: Format {
-    if other.width() == result.width() and other.is_preferred_to(result) {
+    if other.is_candidate(values, may_use_offset) and other.width() < result.width() {
       not other.meets(values, tolerance, rounding)
     }
   }
 
-  demand = Demand(values, tolerance, rounding)
+  claim every other: Format {
+    if other.is_candidate(values, may_use_offset)
+        and other.width() == result.width()
+        and other.is_preferred_to(result) {
+      not other.meets(values, tolerance, rounding)
+    }
+  }
+
+  demand = Demand(values, tolerance, rounding, may_use_offset)
   var hard = HardValues {}
   for width in 1..64 {
     invariant hard.are_in(demand)
@@ -95,7 +111,7 @@ pub fn propose(values: [F64], tolerance: Tolerance, rounding: Round = :half_even
       if other.width() < width { not demand.is_met_by(other) }
     }
 
-    shapes = shapes_of(width)
+    shapes = shapes_of(width, with_offsets: demand.start is not none)
     for tried, shape in shapes {
       invariant every other: Format {
         if shapes[..tried].has(other.shape()) { not demand.is_met_by(other) }
@@ -109,13 +125,38 @@ pub fn propose(values: [F64], tolerance: Tolerance, rounding: Round = :half_even
   binary64  // This holds every F64 exactly.
 }
 
+// Whether a proposal for these values may be this format.
+pub spec fn Format.is_candidate(self, values: [F64], may_use_offset: Bool) -> Bool {
+  @offset_units == 0 or may_use_offset and @starts_at_nearest(values)
+}
+
+// Whether no finite value is short of the offset, and one of them is less than a unit past it.
+pub spec fn Format.starts_at_nearest(self, values: [F64]) -> Bool {
+  (every value in values { not value.is_finite() or not @is_short_of_range(value) })
+    and any value in values {
+      value.is_finite() and size_of(value) < @offset_size() + @unit_size()
+    }
+}
+
 // `largest` and `smallest` are the extremes, by size, of the finite values that can't be stored
-// as 0.
-type Demand { values: [F64], tolerance: Tolerance, rounding: Round, largest: F64?, smallest: F64? }
+// as 0. `start` is what an offset is rounded from, if there may be one.
+type Demand {
+  values: [F64],
+  tolerance: Tolerance,
+  rounding: Round,
+  largest: F64?,
+  smallest: F64?,
+  start: F64?,
+}
   claim is_extreme(@largest, @values, @tolerance) and is_extreme(@smallest, @values, @tolerance)
+  claim if @start is some(start) { start.is_finite() }
 
 spec fn Demand.is_met_by(self, format: Format) -> Bool {
-  every value in @values { format.keeps(value, @tolerance, @rounding) }
+  @admits(format) and every value in @values { format.keeps(value, @tolerance, @rounding) }
+}
+
+spec fn Demand.admits(self, format: Format) -> Bool {
+  format.offset_units == 0 or @start is some(start) and format.starts_near(start)
 }
 
 spec fn is_extreme(extreme: F64?, values: [F64], tolerance: Tolerance) -> Bool {
@@ -125,10 +166,18 @@ spec fn is_extreme(extreme: F64?, values: [F64], tolerance: Tolerance) -> Bool {
     and any other in values { identical(other, value) }
 }
 
-fn Demand.new(values: [F64], tolerance: Tolerance, rounding: Round) -> Demand {
+fn Demand.new(
+  values: [F64],
+  tolerance: Tolerance,
+  rounding: Round,
+  may_use_offset: Bool,
+) -> Demand {
   claim identical(result.values, values)
     and identical(result.tolerance, tolerance)
     and result.rounding == rounding
+  claim every format: Format {
+    result.admits(format) == format.is_candidate(values, may_use_offset)
+  }
 
   var largest: F64? = none, smallest: F64? = none
   for value in values {
@@ -137,11 +186,25 @@ fn Demand.new(values: [F64], tolerance: Tolerance, rounding: Round) -> Demand {
     if smallest is not some(best) or value.abs() < best.abs() { smallest = value }
   }
 
-  Demand { values, tolerance, rounding, largest, smallest }
+  start = if may_use_offset { nearest_to_zero(values) } else { none }
+  Demand { values, tolerance, rounding, largest, smallest, start }
+}
+
+// Returns the finite value that's nearest to 0, if they're all above 0 or all below it.
+fn nearest_to_zero(values: [F64]) -> F64? {
+  var low = F64.infinity(), high = -F64.infinity()
+  for value in values {
+    if not value.is_finite() { continue }
+    if value < low { low = value }
+    if value > high { high = value }
+  }
+
+  if low > high { none } else if low > 0.0 { low } else if high < 0.0 { high } else { none }
 }
 
 // Returns whether the format's range ends too far below a value. A higher bias only lowers it.
 fn Demand.ends_too_low(self, format: Format) -> Bool {
+  proved require not format.has_offset()
   claim if result {
     every other: Format {
       if other.shape() == format.shape() and other.bias >= format.bias { not @is_met_by(other) }
@@ -156,6 +219,7 @@ fn Demand.ends_too_low(self, format: Format) -> Bool {
 
 // Returns whether the format's range starts too far above a value. A lower bias only raises it.
 fn Demand.starts_too_high(self, format: Format) -> Bool {
+  proved require not format.has_offset()
   claim if result {
     every other: Format {
       if other.shape() == format.shape() and other.bias <= format.bias { not @is_met_by(other) }
@@ -172,13 +236,14 @@ fn with_sign_of(value: F64, size: F64) -> F64 {
   if value < 0.0 { -size } else { size }
 }
 
-// A format, apart from its bias.
+// A format, apart from its bias and the offset that goes with that.
 data Shape {
   is_signed: Bool,
   exponent_bits: ExponentBits,
   fraction_bits: FractionBits,
   specials: Specials,
   has_subnormals: Bool,
+  has_offset: Bool = false,
 }
 
 spec fn Format.shape(self) -> Shape {
@@ -188,13 +253,14 @@ spec fn Format.shape(self) -> Shape {
     fraction_bits: @fraction_bits,
     specials: @specials,
     has_subnormals: @has_subnormals,
+    has_offset: @has_offset(),
   }
 }
 
 spec fn Shape.width(self) -> Int { Int(@is_signed) + @exponent_bits + @fraction_bits }
 
-// Orders the shapes of one width, with the best lowest: by exponent bits, then specials, then
-// subnormals, and then a sign. Each term outweighs all of those after it.
+// Orders the shapes of one width, with the best lowest: by having no offset, then exponent bits,
+// then specials, then subnormals, and then a sign. Each term outweighs all of those after it.
 spec fn Shape.preference(self) -> Int {
   specials = match @specials {
     :ieee => 0
@@ -202,7 +268,11 @@ spec fn Shape.preference(self) -> Int {
     :finite => 2
   }
 
-  12 * @exponent_bits + 4 * specials + 2 * Int(not @has_subnormals) + Int(not @is_signed)
+  144 * Int(@has_offset)
+    + 12 * @exponent_bits
+    + 4 * specials
+    + 2 * Int(not @has_subnormals)
+    + Int(not @is_signed)
 }
 
 // How far the bias is from the standard one.
@@ -215,6 +285,7 @@ pub spec fn Format.bias_distance(self) -> Int {
 pub spec fn Format.is_preferred_to(self, other: Format) -> Bool {
   if @shape() == other.shape() {
     @bias_distance() < other.bias_distance()
+      or @bias_distance() == other.bias_distance() and @bias < other.bias
   } else {
     @shape().preference() < other.shape().preference()
   }
@@ -230,6 +301,7 @@ fn Shape.lowest_bias(self) -> Int { lowest_bias(@exponent_bits, @fraction_bits, 
 
 fn Shape.highest_bias(self) -> Bias { highest_bias(@fraction_bits, @has_subnormals) }
 
+// Returns the format that has no offset yet.
 fn Shape.with_bias(self, bias: Bias) -> Format {
   require @lowest_bias() <= bias <= @highest_bias()
 
@@ -244,14 +316,18 @@ fn Shape.with_bias(self, bias: Bias) -> Format {
 }
 
 // Lists the shapes of a width, in the order that they're preferred.
-fn shapes_of(width: Width) -> List<Shape> {
-  claim every shape: Shape { result.has(shape) == (shape.width() == width) }
+fn shapes_of(width: Width, with_offsets: Bool = false) -> List<Shape> {
+  claim every shape: Shape {
+    result.has(shape) == (shape.width() == width and (with_offsets or not shape.has_offset))
+  }
+
   claim are_best_first(result)
 
   var shapes = List<Shape>()
   for exponent_bits in 1..max_exponent_bits + 1 {
     invariant every shape: Shape {
-      shapes.has(shape) == (shape.width() == width and shape.exponent_bits < exponent_bits)
+      shapes.has(shape)
+        == (shape.width() == width and shape.exponent_bits < exponent_bits and not shape.has_offset)
     }
 
     invariant are_best_first(shapes)
@@ -261,7 +337,11 @@ fn shapes_of(width: Width) -> List<Shape> {
     shapes.append(shapes_with(width, exponent_bits, :finite))
   }
 
-  shapes
+  if with_offsets {
+    shapes + shapes.map(shape => Shape { ..shape, has_offset: true })
+  } else {
+    shapes
+  }
 }
 
 fn shapes_with(width: Width, exponent_bits: ExponentBits, specials: Specials) -> List<Shape> {
@@ -269,7 +349,8 @@ fn shapes_with(width: Width, exponent_bits: ExponentBits, specials: Specials) ->
     result.has(shape)
       == (shape.width() == width
         and shape.exponent_bits == exponent_bits
-        and shape.specials == specials)
+        and shape.specials == specials
+        and not shape.has_offset)
   }
 
   claim are_best_first(result)
@@ -289,7 +370,8 @@ spec fn Demand.rules_out(self, shape: Shape, low: Int, end: Int) -> Bool {
   }
 }
 
-// Works outward from the standard bias, so the first one that's found is the nearest to it.
+// Works outward from the standard bias, so the first one that's found is the nearest to it, and the
+// lower of two.
 fn find_bias(shape: Shape, demand: Demand, edit hard: HardValues) -> Format? {
   proved require hard.are_in(demand)
   claim hard.are_in(demand)
@@ -301,13 +383,16 @@ fn find_bias(shape: Shape, demand: Demand, edit hard: HardValues) -> Format? {
 
   claim if result is some(format) {
     every other: Format {
-      if other.shape() == shape and other.bias_distance() < format.bias_distance() {
-        not demand.is_met_by(other)
-      }
+      if other.shape() == shape and other.is_preferred_to(format) { not demand.is_met_by(other) }
     }
   }
 
-  (low, end) = possible_biases(shape, demand)
+  (low, end) = if shape.has_offset {
+    offset_biases(shape, demand)
+  } else {
+    possible_biases(shape, demand)
+  }
+
   if low >= end { return none }
 
   start = Int(standard_bias(shape.exponent_bits)).clamp(low, end)
@@ -315,15 +400,47 @@ fn find_bias(shape: Shape, demand: Demand, edit hard: HardValues) -> Format? {
     invariant hard.are_in(demand) and demand.rules_out(shape, start - step, start + step)
 
     (up, down) = (start + step, start - step - 1)
-    if up < end and hard.passes(shape.with_bias(up), demand) { return shape.with_bias(up) }
-    if down >= low and hard.passes(shape.with_bias(down), demand) { return shape.with_bias(down) }
+    if up < end and try_bias(shape, up, demand, edit hard) is some(format) { return format }
+    if down >= low and try_bias(shape, down, demand, edit hard) is some(format) { return format }
   }
 
   none
 }
 
+// Returns the candidate that has this shape and bias, if there is one and it meets the demand.
+inline fn try_bias(shape: Shape, bias: Bias, demand: Demand, edit hard: HardValues) -> Format? {
+  require shape.lowest_bias() <= bias <= shape.highest_bias()
+  proved require hard.are_in(demand)
+  claim hard.are_in(demand)
+  claim if result is some(format) {
+    format.shape() == shape and format.bias == bias and demand.is_met_by(format)
+  } else {
+    demand.rules_out(shape, bias, bias + 1)
+  }
+
+  from_zero = shape.with_bias(bias)
+  format = if shape.has_offset { try from_zero.starting_near(try demand.start) } else { from_zero }
+  if hard.passes(format, demand) { format } else { none }
+}
+
+// Returns the first bias that's worth trying with an offset, and the one after the last. Their
+// units are the places of the 53 bits of the F64 that it's rounded from.
+fn offset_biases(shape: Shape, demand: Demand) -> (Int, Int) {
+  proved require shape.has_offset
+  claim result.0 >= shape.lowest_bias() and result.1 <= shape.highest_bias() + 1
+  claim demand.rules_out(shape, -max_exponent, result.0)
+    and demand.rules_out(shape, result.1, max_exponent + 1)
+
+  (low, end) = (shape.lowest_bias(), shape.highest_bias() + 1)
+  start = demand.start else return (end, end)
+  finest =
+    1074 + Int(shape.has_subnormals) - shape.fraction_bits - scale_of(start.bits() % f64_sign)
+  (max(low, finest + 1 - f64_precision), min(end, finest + 1))
+}
+
 // Returns the first bias that's worth trying, and the one after the last, by two binary searches.
 fn possible_biases(shape: Shape, demand: Demand) -> (Int, Int) {
+  proved require not shape.has_offset
   claim result.0 >= shape.lowest_bias() and result.1 <= shape.highest_bias() + 1
   claim demand.rules_out(shape, -max_exponent, result.0)
     and demand.rules_out(shape, result.1, max_exponent + 1)
@@ -358,7 +475,7 @@ spec fn HardValues.are_in(self, demand: Demand) -> Bool {
 
 // Returns whether the format meets the demand, and remembers a value that shows it doesn't.
 fn HardValues.passes(edit self, format: Format, demand: Demand) -> Bool {
-  proved require @are_in(demand)
+  proved require @are_in(demand), demand.admits(format)
   claim @are_in(demand) and result == demand.is_met_by(format)
 
   Demand { values, tolerance, rounding, .. } = demand

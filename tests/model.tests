@@ -203,3 +203,16 @@ pub fn any_value(format: Format) -> F64 {
   nudged = x.nextafter(sim.one_of([x, 0.0, F64.infinity()]))
   nudged.clamp(-F64.max_value(), F64.max_value()) * sim.one_of([1.0, -1.0])
 }
+
+// Returns those of the formats that a proposal may give an offset, each with that offset.
+pub fn offset_candidates(formats: [Format], values: [F64]) -> List<Format> {
+  finite = values.filter(x => x.is_finite())
+  nearest = finite.min_by(x => x.abs()) else return []
+  if not finite.all(x => x > 0.0) and not finite.all(x => x < 0.0) { return [] }
+  formats.filter_map(format => {
+    unit = (1.0).ldexp(unit_exponent(format))
+    offset = nearest - nearest % unit  // Both steps are exact.
+    if offset == 0.0 or not accepts(format, offset) { return none }
+    with_offset(format, offset) catch _ { panic("the model accepts this offset") }
+  })
+}

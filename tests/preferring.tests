@@ -70,7 +70,7 @@ test "a proposal has a sign only if a negative value can't be stored as 0" {
 }
 
 // The order that NOTES.md gives, with the best first.
-fn demerits(format: Format) -> (Int, Int, Bool, Bool, Int) {
+fn demerits(format: Format) -> (Bool, Int, Int, Bool, Bool, Int, Int) {
   specials = match format.specials {
     :ieee => 0
     :nan_only => 1
@@ -79,7 +79,15 @@ fn demerits(format: Format) -> (Int, Int, Bool, Bool, Int) {
 
   standard_bias = (1 << (format.exponent_bits - 1)) - 1
   distance = (format.bias - standard_bias).abs()
-  (format.exponent_bits, specials, not format.has_subnormals, not format.is_signed, distance)
+  (
+    format.offset() != 0.0,
+    format.exponent_bits,
+    specials,
+    not format.has_subnormals,
+    not format.is_signed,
+    distance,
+    format.bias,
+  )
 }
 
 fn has_same_shape(a: Format, b: Format) -> Bool {
@@ -108,4 +116,36 @@ test "a proposal is the best of all the formats of its width that would do" (
   // Two biases never tie for the nearest, since those that work are consecutive.
   biases = rivals.filter(other => has_same_shape(other, format)).map(other => Int(other.bias))
   expect biases == List.filled_by(biases.size, i => biases[0] + i)
+}
+
+test "a proposal that may use an offset is the best of all the candidates that would do" (
+  rounding: Round,
+  _seed: u64,
+) {
+  scale = sim.one_of([Sim.below(12) - 9, Sim.below(1960) - 1000, -1074, -1028, 971, 1017])
+  base = sim.one_of([Sim.below(40) - 8, Sim.below(1 << 20), (1 << 53) - 1 - Sim.below(40)])
+  sign = sim.one_of([1.0, -1.0])
+  values = List.filled_by(1 + Sim.below(4), _ => sign * F64(base + Sim.below(12)).ldexp(scale))
+    + [infinity, -infinity, F64.nan()].filter(_ => Sim.below(8) == 0)
+  tolerance = Tolerance {
+    relative: sim.one_of([0.0, 0.0, 1e-6, 0.01, 0.3]),
+    absolute: sim.one_of([0.0, 0.5, 1.0, 3.0]).ldexp(scale),
+  }
+
+  format = propose(values, tolerance, rounding, may_use_offset: true)
+  expect format.meets(values, tolerance, rounding)
+  if format.offset() == 0.0 { expect format == propose(values, tolerance, rounding) }
+
+  // Such data seldom needs more than 5 bits, and searching every wider format would be slow.
+  for width in 1..=min(format.width(), 5) {
+    formats = model.formats_of(width, List.filled_by(2049, i => i - 1024))
+    rivals = (formats + model.offset_candidates(formats, values)).filter(
+      other => other.meets(values, tolerance, rounding)
+    )
+    expect if width < format.width() {
+      rivals.is_empty()
+    } else {
+      rivals.min_by(demerits) == format
+    }
+  }
 }
