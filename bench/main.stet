@@ -34,12 +34,15 @@ fn main() {
     time_proposal("10 values", values[..10], tolerance)
     time_proposal("all values", values, tolerance)
     time_proposal("all values, sorted", values.sorted_by(x => x), tolerance)
+    time_proposal("an offset, 10 values", times[..10], tolerance, may_use_offset: true)
+    time_proposal("an offset, all values", times, tolerance, may_use_offset: true)
+    time_proposal("an offset, sorted", times.sorted_by(x => x), tolerance, may_use_offset: true)
   }
 }
 
-fn time_proposal(name: Str, values: [F64], tolerance: Tolerance) {
+fn time_proposal(name: Str, values: [F64], tolerance: Tolerance, may_use_offset: Bool = false) {
   start = Clock.monotonic()
-  format = anyfloat.propose(values, tolerance)
+  format = anyfloat.propose(values, tolerance, may_use_offset: may_use_offset)
   ms = (Clock.monotonic() - start).float_seconds() * 1e3
   Console.print("{"propose for {name}".pad_end(44)}{ms.to_fixed(1).pad_start(6)} ms: {format}")
 }

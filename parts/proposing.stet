@@ -418,8 +418,17 @@ inline fn try_bias(shape: Shape, bias: Bias, demand: Demand, edit hard: HardValu
     demand.rules_out(shape, bias, bias + 1)
   }
 
-  from_zero = shape.with_bias(bias)
-  format = if shape.has_offset { try from_zero.starting_near(try demand.start) } else { from_zero }
+  var format = shape.with_bias(bias)
+  if shape.has_offset {
+    format = try format.starting_near(try demand.start)
+
+    // Without this, data that rises would be read again for each range that ends too soon.
+    if demand.largest is some(value)
+        and not format.keeps(value, demand.tolerance, demand.rounding) {
+      return none
+    }
+  }
+
   if hard.passes(format, demand) { format } else { none }
 }
 

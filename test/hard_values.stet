@@ -144,7 +144,8 @@ fn check_refusal(format: Format, take values: List<F64>, at: Int, rounding: Roun
 
 fn check_proposal(format: Format, values: [F64], rounding: Round) {
   stored = format.pack(values, rounding).0.unpack()
-  proposed = anyfloat.propose(stored, Tolerance {}, rounding)
+  may_use_offset = format.offset() != 0.0
+  proposed = anyfloat.propose(stored, Tolerance {}, rounding, may_use_offset)
   demand(proposed.width() <= format.width(), "its own values got {proposed}")
   demand(
     proposed.pack(stored, rounding).1 == Report { exact: stored.size },
@@ -157,7 +158,7 @@ fn check(format: Format, rounding: Round, edit rng: random.Rng) -> Report {
   tolerance = Tolerance { relative: [0.0, 0.01, 0.5, infinity][rng.below(4)] }
   check_meeting(format, values[..200] + [F64.nan()], tolerance, rounding)
   if not format.has_nan() { check_refusal(format, values, rng.below(count), rounding) }
-  if format.width() <= 16 and format.offset() == 0.0 { check_proposal(format, values, rounding) }
+  if format.width() <= 16 { check_proposal(format, values, rounding) }
   check_packing(format, values, rounding)
 }
 
