@@ -8,4 +8,4 @@ must not panic
 
 part parts/format, parts/decoding, parts/encoding, parts/offsets, parts/packing, parts/proposing
 part parts/meaning, parts/laws
-part proofs/decoding, proofs/encoding, proofs/order, proofs/proposing
+part proofs/decoding, proofs/encoding, proofs/offsets, proofs/order, proofs/proposing

@@ -71,6 +71,11 @@ inline fn Format.store(self, value: F64, rounding: Round) -> Stored {
 }
 
 inline fn Format.store_from_zero(self, value: F64, rounding: Round) -> Stored {
+  proved require not @has_offset()
+  claim if @can_hold(value) { @encodes_as(value, rounding, result.code, result.outcome()) }
+  claim if @can_hold(value) { @has_code(result.code) }
+  claim result.has_one_outcome()
+
   is_negative = value.bits() >= f64_sign
   magnitude = value.bits() % f64_sign
   unsigned = @store_magnitude(magnitude, is_negative, rounding)
@@ -80,10 +85,20 @@ inline fn Format.store_from_zero(self, value: F64, rounding: Round) -> Stored {
 }
 
 inline fn Format.store_from_offset(self, value: F64, rounding: Round) -> Stored {
+  proved require @has_offset()
+  claim if @can_hold(value) { @encodes_as(value, rounding, result.code, result.outcome()) }
+  claim if @can_hold(value) { @has_code(result.code) }
+  claim result.has_one_outcome()
+
   is_negative = value.bits() >= f64_sign
   magnitude = value.bits() % f64_sign
   stored = @store_magnitude(@distance_from_offset(magnitude), is_negative, rounding)
   is_short = (is_negative != (@offset_units < 0)) | (magnitude < @offset_magnitude())
+  proof {
+    f64_size_rises(magnitude, @offset_magnitude())
+    far_sizes_overflow_alike(self, size_of(value) - @offset_size(), is_negative, rounding)
+  }
+
   if magnitude > f64_infinity { return Stored { code: @nan_code() } }
   if is_short { Stored { code: 0, has_overflowed: true } } else { stored }
 }

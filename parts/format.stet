@@ -123,13 +123,8 @@ pub fn Format.new(
   }
 
   if offset == 0.0 { return format }
-  if offset.is_finite()
-      and format.starting_near(offset) is some(moved)
-      and moved.offset() == offset {
-    return moved
-  }
-
-  fail :offset(offset)
+  proof same_codes_start_alike(format, offset)
+  format.starting_at(offset) else fail :offset(offset)
 }
 
 pub const binary64: Format = standard(11, 52, :ieee)

@@ -1,4 +1,5 @@
-// The rules that take more than one call to state. Each holds for every format and rounding.
+// The rules that take more than one call to state. Each holds for every format and rounding, with
+// or without an offset, unless it says otherwise.
 
 part of anyfloat
 
@@ -8,6 +9,7 @@ pub proof fn finite_codes_survive(format: Format, code: u64, rounding: Round) {
 
   value = format.decode(code)
   encoded = format.encode(value, rounding)
+  code_size_rises_by_one(format, format.without_sign(code))
   own_size_is_kept(
     format,
     format.without_sign(code),
@@ -42,7 +44,14 @@ pub proof fn exact_means_unchanged(format: Format, value: F64, rounding: Round) 
   encoded = format.encode(value, rounding)
   stored = format.round(value, rounding)
   f64_size_rises(magnitude_bits(value), magnitude_bits(stored))
-  goes_past_bounds(format, format.largest_code(), size_of(value), has_minus(value), rounding)
+  zero_has_no_size(format)
+  goes_past_bounds(
+    format,
+    format.largest_code(),
+    size_of(value) - format.offset_size(),
+    has_minus(value),
+    rounding,
+  )
 }
 
 // Whatever `goes_past` says, a value that's in range must never be rounded the wrong way, or past
@@ -51,7 +60,13 @@ pub proof fn rounding_does_no_harm(format: Format, value: F64, rounding: Round, 
   spec stored = format.round(value, rounding)
   spec other = format.decode(other_code)
 
-  require value.abs() <= format.largest(), format.is_signed or value >= 0.0
+  require value.abs() <= format.largest().abs()
+  require if format.offset() < 0.0 {
+    value <= format.offset()
+  } else {
+    format.is_signed or value >= format.offset()
+  }
+
   require format.has_code(other_code), other.is_finite()
 
   claim stored.is_finite() and not (value <= other < stored) and not (stored < other <= value)
@@ -65,12 +80,14 @@ pub proof fn rounding_does_no_harm(format: Format, value: F64, rounding: Round, 
 
   encoded = format.encode(value, rounding)
   (code, other_unsigned) = (format.without_sign(encoded.code), format.without_sign(other_code))
+  size = size_of(value) - format.offset_size()
   zero_has_no_size(format)
+  sizes_are_in_order(value, format.offset())
   f64_size_rises(magnitude_bits(format.largest()), magnitude_bits(value))
-  goes_past_bounds(format, format.largest_code(), size_of(value), has_minus(value), rounding)
-  prove format.rounds_to(size_of(value), has_minus(value), rounding, code, encoded.outcome)
-  rounded_size_is_closest(format, size_of(value), has_minus(value), rounding, code, other_unsigned)
-  rounded_size_is_closest(format, size_of(value), has_minus(value), rounding, code, 0)
+  goes_past_bounds(format, format.largest_code(), size, has_minus(value), rounding)
+  prove size >= 0 and format.rounds_to(size, has_minus(value), rounding, code, encoded.outcome)
+  rounded_size_is_closest(format, size, has_minus(value), rounding, code, other_unsigned)
+  rounded_size_is_closest(format, size, has_minus(value), rounding, code, 0)
   sizes_are_in_order(value, other)
   sizes_are_in_order(value, stored)
   sizes_are_in_order(stored, other)
@@ -97,9 +114,10 @@ pub proof fn proposal_survives_packing(
   values: [F64],
   tolerance: Tolerance,
   rounding: Round,
+  may_use_offset: Bool,
   index: Int,
 ) {
-  spec format = propose(values, tolerance, rounding)
+  spec format = propose(values, tolerance, rounding, may_use_offset)
 
   require 0 <= index < values.size
 
@@ -113,14 +131,15 @@ pub spec fn needs_sign(value: F64, tolerance: Tolerance) -> Bool {
   value < 0.0 and not tolerance.allows(value, 0.0)
 }
 
-// The narrowest formats that meet a tolerance agree on the sign, so preferring one never decides.
+// The narrowest formats with no offset that meet a tolerance agree on the sign, so preferring one
+// never decides.
 pub proof fn narrowest_is_signed_only_if_needed(
   format: Format,
   values: [F64],
   tolerance: Tolerance,
   rounding: Round,
 ) {
-  require format.meets(values, tolerance, rounding)
+  require format.offset() == 0.0, format.meets(values, tolerance, rounding)
   require format.width() == propose(values, tolerance, rounding).width()
   claim format.is_signed == any value in values { needs_sign(value, tolerance) }
 
@@ -135,9 +154,14 @@ pub proof fn narrowest_is_signed_only_if_needed(
   }
 }
 
-pub proof fn zeros_need_one_bit(values: [F64], tolerance: Tolerance, rounding: Round) {
+pub proof fn zeros_need_one_bit(
+  values: [F64],
+  tolerance: Tolerance,
+  rounding: Round,
+  may_use_offset: Bool,
+) {
   require every value in values { value == 0.0 }
-  claim propose(values, tolerance, rounding).width() == 1
+  claim propose(values, tolerance, rounding, may_use_offset).width() == 1
 
   one_bit = Format(1, 0, is_signed: false)
   prove every value in values { one_bit.keeps(value, tolerance, rounding) }
@@ -169,5 +193,5 @@ pub proof fn options_default_to_ieee(exponent_bits: ExponentBits, fraction_bits:
   spec format = Format(exponent_bits, fraction_bits)
 
   claim format.is_signed and format.specials is :ieee and format.has_subnormals
-  claim format.bias == (1 << (exponent_bits - 1)) - 1
+  claim format.bias == (1 << (exponent_bits - 1)) - 1 and format.offset() == 0.0
 }

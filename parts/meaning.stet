@@ -83,7 +83,13 @@ pub spec fn Format.unit_size(self) -> Int {
   pow2(1 - @bias - @fraction_bits - Int(not @has_subnormals) + 1074)
 }
 
-pub spec fn Format.offset_size(self) -> Int { max(@offset_units, -@offset_units) * @unit_size() }
+pub spec fn Format.offset_size(self) -> Int {
+  opaque
+
+  claim result >= 0 and (result == 0) == (@offset_units == 0)
+
+  max(@offset_units, -@offset_units) * @unit_size()
+}
 
 // Whether the offset is negative, so that all of the values are.
 pub spec fn Format.runs_negative(self) -> Bool { @offset_units < 0 }
@@ -97,6 +103,16 @@ pub spec fn Format.has_room_for(self, size: Int) -> Bool {
 
 pub spec fn Format.can_start_at(self, offset: F64) -> Bool {
   offset.is_finite() and size_of(offset) % @unit_size() == 0 and @has_room_for(size_of(offset))
+}
+
+// Whether two formats differ in nothing but their offsets.
+pub spec fn Format.has_same_codes(self, other: Format) -> Bool {
+  @is_signed == other.is_signed
+    and @exponent_bits == other.exponent_bits
+    and @fraction_bits == other.fraction_bits
+    and @bias == other.bias
+    and @specials == other.specials
+    and @has_subnormals == other.has_subnormals
 }
 
 // Whether the offset is this number, rounded toward 0 to a whole number of units.

@@ -30,6 +30,11 @@ inline fn Format.has_offset(self) -> Bool { @offset_units != 0 }
 inline fn Format.offset_magnitude(self) -> u64 {
   claim result < f64_infinity and f64_size(result) == @offset_size()
 
+  proof {
+    offset_is_finite(self)
+    sizes_end_at_infinity()
+  }
+
   magnitude_of_steps(u64(@offset_units.abs()), @unit_scale())
 }
 
@@ -39,14 +44,41 @@ inline fn Format.unit_scale(self) -> Scale {
   1074 + Int(@has_subnormals) - @bias - @fraction_bits
 }
 
+// Returns the format with an offset that isn't 0, if it can have just that one.
+fn Format.starting_at(self, offset: F64) -> Format? {
+  proved require offset != 0.0
+  claim (result is not none) == @can_start_at(offset)
+  claim if result is some(moved) { moved.has_same_codes(self) and moved.offset() == offset }
+
+  if not offset.is_finite() { return none }
+  proof sizes_are_in_order(offset, 0.0)
+  proof zero_has_no_size(self)
+  moved = try @starting_near(offset)
+  proof sizes_are_in_order(offset, moved.offset())
+  if moved.offset() == offset { moved } else { none }
+}
+
 // Returns the format with a finite offset, which is first rounded toward 0 to a whole number of
 // units. There's none if that leaves 0, or an offset that the format can't have.
 fn Format.starting_near(self, offset: F64) -> Format? {
+  spec size = size_of(offset) / @unit_size() * @unit_size()
+
   proved require offset.is_finite()
+  claim (result is not none) == (size > 0 and @has_room_for(size))
+  claim if result is some(moved) {
+    moved.has_same_codes(self)
+      and moved.offset_size() == size
+      and moved.runs_negative() == has_minus(offset)
+  }
 
   units = steps_in(offset.bits() % f64_sign, @unit_scale())
   span = steps_in(@magnitude_of(@largest_code()), @unit_scale())
   limit = u64(1) << min(f64_precision, infinite_scale - @unit_scale())
+  proof {
+    codes_are_whole_units(self, @largest_code())
+    room_in_units(self, size_of(offset) / @unit_size())
+  }
+
   if @is_signed or units == 0 or units + span >= limit { return none }
   Format { ..self, offset_units: if offset < 0.0 { -Int(units) } else { Int(units) } }
 }
@@ -58,6 +90,11 @@ inline fn Format.magnitude_from_offset(self, code: u64) -> u64 {
 
   magnitude = @magnitude_of(code)
   if not @has_offset() { return magnitude }
+  proof {
+    value_in_units(self, code)
+    sizes_end_at_infinity()
+  }
+
   units = steps_in(magnitude, @unit_scale()) +% u64(@offset_units.abs())
   magnitude_of_steps(units, @unit_scale())
 }
@@ -81,6 +118,11 @@ inline fn Format.distance_from_offset(self, magnitude: u64) -> u64 {
   start = u64(@offset_units.abs()) <<% min(@unit_scale() - scale, 63)
   steps = min(steps_in(magnitude, scale) -% start, 1 << f64_precision)
   finite = magnitude_of_steps(steps, scale)
+  proof {
+    distance_by_steps(self, magnitude, scale, steps)
+    sizes_end_at_infinity()
+  }
+
   if magnitude < f64_infinity { finite } else { magnitude }
 }
 
@@ -94,6 +136,11 @@ inline fn steps_in(magnitude: u64, scale: Scale) -> u64 {
 
   own_scale = scale_of(magnitude)
   significand = magnitude -% u64(own_scale) *% f64_leading_one
+  proof {
+    size_by_scale(magnitude)
+    steps_by_shifting(significand, own_scale, scale)
+  }
+
   (significand <<% (own_scale - scale).clamp(0, 2)) >> (scale - own_scale).clamp(0, 63)
 }
 
@@ -103,5 +150,6 @@ inline fn magnitude_of_steps(count: u64, scale: Scale) -> u64 {
   claim f64_size(result) == count * pow2(scale)
 
   lift = min(max(f64_precision - count.bit_width(), 0), scale)
+  proof lifted_count(count, scale, lift)
   if count == 0 { 0 } else { (count <<% lift) +% u64(scale - lift) *% f64_leading_one }
 }

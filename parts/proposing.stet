@@ -187,13 +187,49 @@ fn Demand.new(
   }
 
   start = if may_use_offset { nearest_to_zero(values) } else { none }
+  proof {
+    if may_use_offset {
+      prove every format: Format {
+        if format.has_offset() {
+          format.starts_at_nearest(values) == (start is some(value) and format.starts_near(value))
+        }
+      } by {
+        candidates_start_near_nearest(format, values, start)
+      }
+    }
+  }
+
   Demand { values, tolerance, rounding, largest, smallest, start }
+}
+
+spec fn is_nearest_to_zero(nearest: F64?, values: [F64]) -> Bool {
+  if nearest is some(start) {
+    start.is_finite()
+      and start != 0.0
+      and (any value in values { identical(value, start) })
+      and every value in values {
+        not value.is_finite() or if start > 0.0 { value >= start } else { value <= start }
+      }
+  } else {
+    (every value in values { not value.is_finite() })
+      or (any value in values { value.is_finite() and value <= 0.0 })
+        and any value in values { value.is_finite() and value >= 0.0 }
+  }
 }
 
 // Returns the finite value that's nearest to 0, if they're all above 0 or all below it.
 fn nearest_to_zero(values: [F64]) -> F64? {
+  claim is_nearest_to_zero(result, values)
+
   var low = F64.infinity(), high = -F64.infinity()
-  for value in values {
+  for done, value in values {
+    invariant every seen in values[..done] { not seen.is_finite() or low <= seen <= high }
+    invariant low == F64.infinity() and high == -F64.infinity()
+      or low.is_finite()
+        and high.is_finite()
+        and (any seen in values { identical(seen, low) })
+        and any seen in values { identical(seen, high) }
+
     if not value.is_finite() { continue }
     if value < low { low = value }
     if value > high { high = value }
@@ -337,11 +373,13 @@ fn shapes_of(width: Width, with_offsets: Bool = false) -> List<Shape> {
     shapes.append(shapes_with(width, exponent_bits, :finite))
   }
 
-  if with_offsets {
-    shapes + shapes.map(shape => Shape { ..shape, has_offset: true })
-  } else {
-    shapes
+  if not with_offsets { return shapes }
+  moved = shapes.map(shape => Shape { ..shape, has_offset: true })
+  prove every shape: Shape {
+    if shape.has_offset and shapes.has(Shape { ..shape, has_offset: false }) { moved.has(shape) }
   }
+
+  shapes + moved
 }
 
 fn shapes_with(width: Width, exponent_bits: ExponentBits, specials: Specials) -> List<Shape> {
@@ -420,7 +458,15 @@ inline fn try_bias(shape: Shape, bias: Bias, demand: Demand, edit hard: HardValu
 
   var format = shape.with_bias(bias)
   if shape.has_offset {
+    proof only_one_offset_is_near(format, demand)
     format = try format.starting_near(try demand.start)
+    prove every other: Format {
+      if other.shape() == shape and other.bias == bias and demand.admits(other) { other == format }
+    } by {
+      offset_is_finite(other)
+      offset_is_finite(format)
+      products_are_in_order(other.offset_units.abs(), format.offset_units.abs(), format.unit_size())
+    }
 
     // Without this, data that rises would be read again for each range that ends too soon.
     if demand.largest is some(value)
@@ -441,7 +487,15 @@ fn offset_biases(shape: Shape, demand: Demand) -> (Int, Int) {
     and demand.rules_out(shape, result.1, max_exponent + 1)
 
   (low, end) = (shape.lowest_bias(), shape.highest_bias() + 1)
-  start = demand.start else return (end, end)
+  start = demand.start else return (low, min(low, end))
+  prove every format: Format {
+    if format.has_offset() and format.starts_near(start) {
+      0 <= format.unit_scale() - scale_of(start.bits() % f64_sign) < f64_precision
+    }
+  } by {
+    offsets_are_in_last_53_bits(format, start)
+  }
+
   finest =
     1074 + Int(shape.has_subnormals) - shape.fraction_bits - scale_of(start.bits() % f64_sign)
   (max(low, finest + 1 - f64_precision), min(end, finest + 1))

@@ -86,7 +86,13 @@ proof fn own_size_is_kept(
 
 // Orders the codes that aren't NaN as their values are ordered.
 spec fn Format.rank(self, code: Int) -> Int {
-  if code >= @unsigned_count() { @unsigned_count() - code } else { code }
+  if code >= @unsigned_count() {
+    @unsigned_count() - code
+  } else if @runs_negative() {
+    -code
+  } else {
+    code
+  }
 }
 
 spec fn Format.is_number(self, code: Int) -> Bool {
@@ -130,25 +136,20 @@ proof fn encodings_keep_order(
     and format.rank(a.code) <= format.rank(b.code)
 
   sizes_are_in_order(low, high)
-  sign = format.unsigned_count()
+  sign = if format.is_signed { format.unsigned_count() } else { 0 }
+  (low_size, high_size) =
+    (size_of(low) - format.offset_size(), size_of(high) - format.offset_size())
+  if format.is_short_of_range(low) or format.is_short_of_range(high) { return }
   if low.is_finite() and high.is_finite() and has_minus(low) == has_minus(high) {
     if not has_minus(low) {
       sizes_round_in_order(
-        format,
-        size_of(low),
-        size_of(high),
-        false,
-        rounding,
-        a.code,
-        a.outcome,
-        b.code,
-        b.outcome,
+        format, low_size, high_size, false, rounding, a.code, a.outcome, b.code, b.outcome,
       )
-    } else if format.is_signed {
+    } else {
       sizes_round_in_order(
         format,
-        size_of(high),
-        size_of(low),
+        high_size,
+        low_size,
         true,
         rounding,
         b.code - sign,
@@ -162,9 +163,12 @@ proof fn encodings_keep_order(
 
 proof fn decodings_keep_order(format: Format, a: Int, b: Int, low: F64, high: F64) {
   require a >= 0, b >= 0, format.is_number(a), format.is_number(b), format.rank(a) <= format.rank(b)
+  require format.is_signed or max(a, b) < format.unsigned_count()
   require format.stands_for(a, low), format.stands_for(b, high)
   claim low <= high
 
   sizes_are_in_order(low, high)
   code_size_rises(format, format.without_sign(a), format.without_sign(b))
+  code_size_rises_by_one(format, format.without_sign(a))
+  code_size_rises_by_one(format, format.without_sign(b))
 }

@@ -27,7 +27,7 @@ proof fn nearer_is_allowed(tolerance: Tolerance, value: F64, near: F64, far: F64
 proof fn stored_size_is_in_range(format: Format, code: u64) {
   spec value = format.load(code)
 
-  require value.is_finite()
+  require value.is_finite(), not format.has_offset()
 
   claim size_of(value) <= format.code_size(format.largest_code())
   claim value == 0.0 or size_of(value) >= format.code_size(1)
@@ -39,7 +39,7 @@ proof fn stored_size_is_in_range(format: Format, code: u64) {
 proof fn higher_biases_miss_too(format: Format, value: F64, tolerance: Tolerance, rounding: Round) {
   spec limit = format.largest()
 
-  require value.is_finite()
+  require value.is_finite(), not format.has_offset()
 
   claim every other: Format {
     if other.shape() == format.shape()
@@ -64,7 +64,7 @@ proof fn lower_biases_miss_too(
   tolerance: Tolerance,
   rounding: Round,
 ) {
-  require format.finite_count() > 1, format.stands_for(1, limit)
+  require not format.has_offset(), format.finite_count() > 1, format.stands_for(1, limit)
   require value.is_finite(), not tolerance.allows(value, 0.0)
   claim every other: Format {
     if other.shape() == format.shape()
@@ -133,6 +133,8 @@ proof fn binary64_meets_any(demand: Demand) {
 proof fn dropping_the_sign(format: Format, value: F64, tolerance: Tolerance, rounding: Round) {
   spec unsigned = Format { ..format, is_signed: false }
 
+  require not format.has_offset()
+
   claim if format.keeps(value, tolerance, rounding) {
     unsigned.keeps(value, tolerance, rounding) == not needs_sign(value, tolerance)
   }
@@ -146,5 +148,52 @@ proof fn dropping_the_sign(format: Format, value: F64, tolerance: Tolerance, rou
   } else {
     prove unsigned_code == code
     prove identical(unsigned.load(code), format.load(code))
+  }
+}
+
+proof fn candidates_start_near_nearest(format: Format, values: [F64], nearest: F64?) {
+  require is_nearest_to_zero(nearest, values)
+  claim if format.has_offset() {
+    format.starts_at_nearest(values) == (nearest is some(start) and format.starts_near(start))
+  }
+
+  if format.has_offset() {
+    prove every value in values {
+      if value.is_finite() {
+        (value > 0.0) == (not has_minus(value) and size_of(value) > 0)
+          and (value < 0.0) == (has_minus(value) and size_of(value) > 0)
+      }
+    } by {
+      sizes_are_in_order(value, 0.0)
+    }
+
+    if nearest is some(start) {
+      sizes_are_in_order(start, 0.0)
+      prove every value in values {
+        if value.is_finite() {
+          has_minus(value) == has_minus(start) and size_of(value) >= size_of(start)
+        }
+      } by {
+        sizes_are_in_order(value, start)
+      }
+    }
+  }
+}
+
+proof fn only_one_offset_is_near(format: Format, demand: Demand) {
+  claim every other: Format {
+    if other.has_same_codes(format)
+        and other.has_offset()
+        and demand.start is some(start)
+        and other.starts_near(start) {
+      size = size_of(start) / format.unit_size() * format.unit_size()
+      size > 0 and format.has_room_for(size) and other.offset_size() == size
+    }
+  } by {
+    if demand.start is some(start) {
+      offset_is_finite(other)
+      f64_size_rises(magnitude_bits(start), 0)
+      rounding_down_is_unique(size_of(start), other.offset_units.abs(), other.unit_size())
+    }
   }
 }
