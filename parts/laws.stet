@@ -20,6 +20,45 @@ pub proof fn finite_codes_survive(format: Format, code: u64, rounding: Round) {
   )
 }
 
+// A code's value is exactly the offset, plus or minus what the code would stand for without it.
+pub proof fn offset_adds_no_error(format: Format, from_zero: Format, code: u64) {
+  spec (value, past) = (format.decode(code), from_zero.decode(code))
+  spec offset = format.offset()
+
+  require format.has_same_codes(from_zero), from_zero.offset() == 0.0, format.has_code(code)
+
+  claim if past.is_finite() {
+    value.is_finite()
+      and signed_size(value)
+        == signed_size(offset) + if offset < 0.0 { -signed_size(past) } else { signed_size(past) }
+  } else {
+    identical(value, if offset < 0.0 { -past } else { past })
+  }
+
+  sizes_are_in_order(offset, 0.0)
+  zero_has_no_size(format)
+  prove format.code_size(format.without_sign(code))
+    == from_zero.code_size(format.without_sign(code))
+}
+
+// With an offset, nothing vanishes, and a value that's short of it is reported in every rounding.
+pub proof fn short_values_overflow_to_offset(format: Format, value: F64, rounding: Round) {
+  spec offset = format.offset()
+  spec outcome = format.encode(value, rounding).outcome
+
+  require offset != 0.0, not value.is_nan()
+
+  claim outcome != :vanished
+  claim if offset > 0.0 and value < offset or offset < 0.0 and value > offset {
+    format.round(value, rounding) == offset and outcome == :overflowed
+  }
+
+  zero_has_no_size(format)
+  sizes_are_in_order(offset, 0.0)
+  sizes_are_in_order(value, offset)
+  sizes_are_in_order(format.round(value, rounding), offset)
+}
+
 pub proof fn rounding_keeps_order(format: Format, low: F64, high: F64, rounding: Round) {
   require low <= high
   claim format.round(low, rounding) <= format.round(high, rounding)
@@ -124,6 +163,20 @@ pub proof fn proposal_survives_packing(
   claim tolerance.allows(values[index], format.pack(values, rounding).0.unpack()[index])
 
   unpacking_gives_rounded_values(format, values, rounding, index)
+}
+
+// A caller who doesn't ask for an offset never gets one. For one who does, the proposal only
+// changes if that saves a bit.
+pub proof fn offsets_are_only_used_to_save_bits(
+  values: [F64],
+  tolerance: Tolerance,
+  rounding: Round,
+) {
+  spec without = propose(values, tolerance, rounding)
+  spec allowed = propose(values, tolerance, rounding, may_use_offset: true)
+
+  claim without.offset() == 0.0
+  claim allowed == without or allowed.offset() != 0.0 and allowed.width() < without.width()
 }
 
 // Whether a value is negative, and too far from 0 to be stored as that.
