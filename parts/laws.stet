@@ -9,7 +9,6 @@ pub proof fn finite_codes_survive(format: Format, code: u64, rounding: Round) {
 
   value = format.decode(code)
   encoded = format.encode(value, rounding)
-  code_size_rises_by_one(format, format.without_sign(code))
   own_size_is_kept(
     format,
     format.without_sign(code),
@@ -34,11 +33,6 @@ pub proof fn offset_adds_no_error(format: Format, from_zero: Format, code: u64) 
   } else {
     identical(value, if offset < 0.0 { -past } else { past })
   }
-
-  sizes_are_in_order(offset, 0.0)
-  zero_has_no_size(format)
-  prove format.code_size(format.without_sign(code))
-    == from_zero.code_size(format.without_sign(code))
 }
 
 // With an offset, nothing vanishes, and a value that's short of it is reported in every rounding.
@@ -54,8 +48,6 @@ pub proof fn short_values_overflow_to_offset(format: Format, value: F64, roundin
   }
 
   zero_has_no_size(format)
-  sizes_are_in_order(offset, 0.0)
-  sizes_are_in_order(value, offset)
   sizes_are_in_order(format.round(value, rounding), offset)
 }
 
@@ -83,7 +75,6 @@ pub proof fn exact_means_unchanged(format: Format, value: F64, rounding: Round) 
   encoded = format.encode(value, rounding)
   stored = format.round(value, rounding)
   f64_size_rises(magnitude_bits(value), magnitude_bits(stored))
-  zero_has_no_size(format)
   goes_past_bounds(
     format,
     format.largest_code(),

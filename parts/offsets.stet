@@ -51,8 +51,6 @@ fn Format.starting_at(self, offset: F64) -> Format? {
   claim if result is some(moved) { moved.has_same_codes(self) and moved.offset() == offset }
 
   if not offset.is_finite() { return none }
-  proof sizes_are_in_order(offset, 0.0)
-  proof zero_has_no_size(self)
   moved = try @starting_near(offset)
   proof sizes_are_in_order(offset, moved.offset())
   if moved.offset() == offset { moved } else { none }
@@ -136,11 +134,7 @@ inline fn steps_in(magnitude: u64, scale: Scale) -> u64 {
 
   own_scale = scale_of(magnitude)
   significand = magnitude -% u64(own_scale) *% f64_leading_one
-  proof {
-    size_by_scale(magnitude)
-    steps_by_shifting(significand, own_scale, scale)
-  }
-
+  proof steps_by_shifting(significand, own_scale, scale)
   (significand <<% (own_scale - scale).clamp(0, 2)) >> (scale - own_scale).clamp(0, 63)
 }
 

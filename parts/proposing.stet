@@ -465,7 +465,6 @@ inline fn try_bias(shape: Shape, bias: Bias, demand: Demand, edit hard: HardValu
     } by {
       offset_is_finite(other)
       offset_is_finite(format)
-      products_are_in_order(other.offset_units.abs(), format.offset_units.abs(), format.unit_size())
     }
 
     // Without this, data that rises would be read again for each range that ends too soon.
@@ -493,7 +492,7 @@ fn offset_biases(shape: Shape, demand: Demand) -> (Int, Int) {
       0 <= format.unit_scale() - scale_of(start.bits() % f64_sign) < f64_precision
     }
   } by {
-    offsets_are_in_last_53_bits(format, start)
+    unit_is_among_53_bits(format, start)
   }
 
   finest =

@@ -8,23 +8,17 @@ proof fn size_by_scale(magnitude: u64) {
   claim f64_size(magnitude) == significand * pow2(scale_of(magnitude))
   claim 0 <= significand < 2 * f64_leading_one
   claim significand >= f64_leading_one or scale_of(magnitude) == 0
-
-  f64_size_is_linear(significand, scale_of(magnitude))
 }
 
 proof fn dividing_by_finer(count: Int, scale: Int, finer: Int) {
   require count >= 0, 0 <= finer <= scale
   claim count * pow2(scale) / pow2(finer) == count * pow2(scale - finer)
   claim count * pow2(scale) == count * pow2(scale - finer) * pow2(finer)
-
-  pow2_of_sum(scale - finer, finer)
 }
 
 proof fn dividing_by_coarser(count: Int, scale: Int, coarser: Int) {
   require count >= 0, 0 <= scale <= coarser
   claim count * pow2(scale) / pow2(coarser) == count / pow2(coarser - scale)
-
-  pow2_of_sum(coarser - scale, scale)
 }
 
 proof fn steps_by_shifting(significand: u64, own_scale: Int, scale: Int) {
@@ -37,13 +31,6 @@ proof fn steps_by_shifting(significand: u64, own_scale: Int, scale: Int) {
 
   if own_scale >= scale {
     dividing_by_finer(significand, own_scale, scale)
-    if own_scale - scale >= 2 {
-      pow2_grows(2, own_scale - scale)
-      mul_monotonic(4, pow2(own_scale - scale), significand)
-      prove steps == 4 * significand
-    } else {
-      prove steps == significand * pow2(own_scale - scale) by { cases own_scale == scale }
-    }
   } else {
     dividing_by_coarser(significand, own_scale, scale)
     shift_is_division(significand, min(scale - own_scale, 63))
@@ -60,9 +47,7 @@ proof fn lifted_count(count: u64, scale: Int, lift: Int) {
       and f64_size((count <<% lift) + (scale - lift) * f64_leading_one) == count * pow2(scale)
   }
 
-  if count == 1 << 53 {
-    f64_size_is_linear(count, scale)
-  } else if count > 0 {
+  if 0 < count < 1 << 53 {
     lifting_keeps_within_leading_one(count, lift)
     f64_size_is_linear(count * pow2(lift), scale - lift)
     pow2_of_sum(lift, scale - lift)
@@ -73,8 +58,6 @@ proof fn sizes_end_at_infinity() {
   claim every magnitude: u64 {
     (magnitude < f64_infinity) == (f64_size(magnitude) < pow2(infinite_scale))
   } by {
-    f64_size_is_linear(f64_leading_one, 2046)
-    pow2_of_sum(52, 2046)
     f64_size_rises(magnitude, f64_infinity)
   }
 }
@@ -100,8 +83,6 @@ proof fn codes_are_whole_units(format: Format, code: Int) {
   if field >= Int(format.has_subnormals) {
     pow2_of_sum(field - Int(format.has_subnormals), format.unit_scale())
   }
-
-  prove format.code_size(code) == format.code_units(code) * format.unit_size()
 }
 
 proof fn products_are_in_order(a: Int, b: Int, step: Int) {
@@ -121,7 +102,6 @@ proof fn room_in_units(format: Format, units: Int) {
   pow2_of_sum(spare, format.unit_scale())
   pow2_is_shift(min(53, spare))
   pow2_grows(min(53, spare), max(53, spare))
-  products_are_in_order(farthest, 1 << 53, format.unit_size())
   products_are_in_order(farthest, pow2(spare), format.unit_size())
 }
 
@@ -137,14 +117,11 @@ proof fn value_in_units(format: Format, code: Int) {
 
   codes_are_whole_units(format, code)
   code_size_rises(format, format.largest_code(), code)
-  products_are_in_order(units, 1 << 53, format.unit_size())
 }
 
 proof fn offset_is_finite(format: Format) {
   claim format.offset_size() == format.offset_units.abs() * format.unit_size()
   claim format.offset_size() < pow2(infinite_scale)
-
-  if format.has_offset() { code_size_rises_by_one(format, format.largest_code()) }
 }
 
 // Where a value's last bit is no more than a unit, the offset is a whole number of those bits.
@@ -163,17 +140,13 @@ proof fn distance_in_fine_steps(format: Format, magnitude: u64) {
   shift = format.unit_scale() - scale
   significand = magnitude - scale * f64_leading_one
   size_by_scale(magnitude)
-  offset_is_finite(format)
   dividing_by_finer(significand, scale, scale)
   dividing_by_finer(units, format.unit_scale(), scale)
   products_are_in_order(significand, units * pow2(shift), pow2(scale))
   pow2_grows(scale, format.unit_scale())
-  products_are_in_order(significand, 1 << 53, pow2(scale))
   if units > 0 {
     mul_monotonic(1, units, pow2(shift))
-    if shift > 53 { pow2_grows(53, shift) }
     pow2_is_shift(shift)
-    prove start == units * pow2(shift)
   }
 }
 
@@ -192,9 +165,6 @@ proof fn distance_in_units(format: Format, magnitude: u64) {
   size_by_scale(magnitude)
   offset_is_finite(format)
   dividing_by_finer(significand, scale_of(magnitude), format.unit_scale())
-  pow2_grows(1, scale_of(magnitude) - format.unit_scale())
-  mul_monotonic(2, pow2(scale_of(magnitude) - format.unit_scale()), significand)
-  products_are_in_order(steps, 1 << 53, unit)
 }
 
 proof fn distance_by_steps(format: Format, magnitude: u64, scale: Scale, steps: u64) {
@@ -213,7 +183,6 @@ proof fn distance_by_steps(format: Format, magnitude: u64, scale: Scale, steps: 
       distance_in_fine_steps(format, magnitude)
     } else {
       distance_in_units(format, magnitude)
-      prove start == format.offset_units.abs()
     }
   }
 }
@@ -227,7 +196,6 @@ proof fn range_ends_by_limit(format: Format) {
   field = 53 + Int(format.has_subnormals) - format.fraction_bits
   pow2_of_sum(format.fraction_bits, 53 - format.fraction_bits)
   prove field * one / one == field and field * one % one == 0
-  prove format.code_units(field * one) == 1 << 53
   codes_are_whole_units(format, field * one)
   code_size_rises(format, format.largest_code(), field * one)
   code_size_rises(format, field * one, format.finite_count())
@@ -244,8 +212,6 @@ proof fn far_sizes_overflow_alike(format: Format, size: Int, is_negative: Bool, 
   }
 
   range_ends_by_limit(format)
-  goes_past_bounds(format, format.finite_count() - 1, size, is_negative, rounding)
-  goes_past_bounds(format, format.finite_count() - 1, limit, is_negative, rounding)
 }
 
 // Only one whole number of units is a size rounded down.
@@ -254,43 +220,27 @@ proof fn rounding_down_is_unique(size: Int, units: Int, unit: Int) {
   claim (units == size / unit) == (units * unit <= size < units * unit + unit)
 }
 
-// A unit that's beyond the 53 bits of an F64 makes it 0 units, or too many.
-proof fn offsets_are_in_last_53_bits(format: Format, start: F64) {
+// An offset's unit is the place of one of the 53 bits of the F64 that it's rounded from.
+proof fn unit_is_among_53_bits(format: Format, start: F64) {
   spec scale = scale_of(start.bits() % f64_sign)
 
   claim if format.has_offset() and format.starts_near(start) {
     scale <= format.unit_scale() < scale + 53
   }
 
-  magnitude = start.bits() % f64_sign
-  significand = magnitude - scale * f64_leading_one
-  (units, unit) = (format.offset_units.abs(), format.unit_size())
-  size_by_scale(magnitude)
   offset_is_finite(format)
   if format.unit_scale() < scale {
+    // The F64 is then at least 2^53 units.
     pow2_grows(format.unit_scale(), scale)
-    mul_monotonic(f64_leading_one, significand, pow2(scale))
-    mul_monotonic(units + 1, 1 << 53, unit)
   } else if format.unit_scale() >= scale + 53 and format.has_offset() {
+    // The F64 is then less than one unit.
     pow2_of_sum(53, scale)
     pow2_grows(53 + scale, format.unit_scale())
-    products_are_in_order(significand, 1 << 53, pow2(scale))
-    mul_monotonic(1, units, unit)
   }
-}
-
-proof fn same_codes_have_same_room(format: Format, other: Format, size: Int) {
-  require other.has_same_codes(format)
-  claim other.unit_size() == format.unit_size()
-    and other.has_room_for(size) == format.has_room_for(size)
-
-  prove other.code_size(format.largest_code()) == format.code_size(format.largest_code())
 }
 
 proof fn same_codes_start_alike(format: Format, offset: F64) {
   claim every other: Format {
     if other.has_same_codes(format) { other.can_start_at(offset) == format.can_start_at(offset) }
-  } by {
-    if other.has_same_codes(format) { same_codes_have_same_room(format, other, size_of(offset)) }
   }
 }

@@ -169,6 +169,4 @@ proof fn decodings_keep_order(format: Format, a: Int, b: Int, low: F64, high: F6
 
   sizes_are_in_order(low, high)
   code_size_rises(format, format.without_sign(a), format.without_sign(b))
-  code_size_rises_by_one(format, format.without_sign(a))
-  code_size_rises_by_one(format, format.without_sign(b))
 }

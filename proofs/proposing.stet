@@ -158,17 +158,7 @@ proof fn candidates_start_near_nearest(format: Format, values: [F64], nearest: F
   }
 
   if format.has_offset() {
-    prove every value in values {
-      if value.is_finite() {
-        (value > 0.0) == (not has_minus(value) and size_of(value) > 0)
-          and (value < 0.0) == (has_minus(value) and size_of(value) > 0)
-      }
-    } by {
-      sizes_are_in_order(value, 0.0)
-    }
-
     if nearest is some(start) {
-      sizes_are_in_order(start, 0.0)
       prove every value in values {
         if value.is_finite() {
           has_minus(value) == has_minus(start) and size_of(value) >= size_of(start)
@@ -191,8 +181,6 @@ proof fn only_one_offset_is_near(format: Format, demand: Demand) {
     }
   } by {
     if demand.start is some(start) {
-      offset_is_finite(other)
-      f64_size_rises(magnitude_bits(start), 0)
       rounding_down_is_unique(size_of(start), other.offset_units.abs(), other.unit_size())
     }
   }
