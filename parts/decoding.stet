@@ -37,7 +37,7 @@ pub fn Format.has_code(self, code: u64) -> Bool {
 pub fn Format.largest(self) -> F64 {
   claim @stands_for(@finite_count() - 1, result)
 
-  @load(@largest_code())
+  F64.from_bits(@magnitude_from_offset(@largest_code()) +% @offset_sign())
 }
 
 // Returns the smallest value above 0. Only a format that has just 0 and one special has none. With
@@ -59,13 +59,12 @@ inline fn Format.load(self, code: u64) -> F64 {
   claim @stands_for(code, result)
   claim never panics
 
-  has_sign_bit = code >= @sign_bit()
-  is_negative = has_sign_bit | (@offset_units < 0)
-  unsigned = if has_sign_bit { code - @sign_bit() } else { code }
+  is_negative = code >= @sign_bit()
+  unsigned = if is_negative { code - @sign_bit() } else { code }
   finite = @magnitude_from_offset(min(unsigned, @largest_code()))
   special = if unsigned == @largest_code() + 1 and @has_infinity() { f64_infinity } else { f64_nan }
   magnitude = if unsigned <= @largest_code() { finite } else { special }
-  F64.from_bits(if is_negative { magnitude +% f64_sign } else { magnitude })
+  F64.from_bits(magnitude +% if is_negative { f64_sign } else { @offset_sign() })
 }
 
 inline fn Format.magnitude_of(self, code: u64) -> u64 {

@@ -33,7 +33,8 @@ pub fn Format.round(self, value: F64, rounding: Round = :half_even) -> F64 fails
   claim fails == (value.is_nan() and not @has_nan())
   claim if succeeds { @stands_for(@encode(value, rounding).code, result) }
 
-  @decode(@encode(value, rounding).code)
+  if not @can_hold(value) { fail NoNan {} }
+  @load(@store(value, rounding).code)
 }
 
 fn Format.can_hold(self, value: F64) -> Bool { @has_nan() or not value.is_nan() }

@@ -22,10 +22,12 @@ pub fn Format.offset(self) -> F64 {
   claim result.is_finite() and size_of(result) == @offset_size()
   claim has_minus(result) == @runs_negative()
 
-  F64.from_bits(@offset_magnitude() + u64(@offset_units < 0) * f64_sign)
+  F64.from_bits(@offset_magnitude() +% @offset_sign())
 }
 
 inline fn Format.has_offset(self) -> Bool { @offset_units != 0 }
+
+inline fn Format.offset_sign(self) -> u64 { u64(@offset_units < 0) * f64_sign }
 
 inline fn Format.offset_magnitude(self) -> u64 {
   claim result < f64_infinity and f64_size(result) == @offset_size()

@@ -408,9 +408,20 @@ spec fn Demand.rules_out(self, shape: Shape, low: Int, end: Int) -> Bool {
   }
 }
 
+fn find_bias(shape: Shape, demand: Demand, edit hard: HardValues) -> Format? {
+  proved require hard.are_in(demand)
+
+  // The arms are alike on purpose, as parts/offsets.stet explains.
+  if shape.has_offset {
+    search_biases(shape, demand, edit hard)
+  } else {
+    search_biases(shape, demand, edit hard)
+  }
+}
+
 // Works outward from the standard bias, so the first one that's found is the nearest to it, and the
 // lower of two.
-fn find_bias(shape: Shape, demand: Demand, edit hard: HardValues) -> Format? {
+inline fn search_biases(shape: Shape, demand: Demand, edit hard: HardValues) -> Format? {
   proved require hard.are_in(demand)
   claim hard.are_in(demand)
   claim if result is some(format) {
@@ -536,7 +547,7 @@ spec fn HardValues.are_in(self, demand: Demand) -> Bool {
 }
 
 // Returns whether the format meets the demand, and remembers a value that shows it doesn't.
-fn HardValues.passes(edit self, format: Format, demand: Demand) -> Bool {
+inline fn HardValues.passes(edit self, format: Format, demand: Demand) -> Bool {
   proved require @are_in(demand), demand.admits(format)
   claim @are_in(demand) and result == demand.is_met_by(format)
 
