@@ -54,6 +54,13 @@ test "an offset isn't used unless it's narrower, and the values are all on one s
   expect from_offset(values).width() == width
 }
 
+test "of two biases that are equally near the standard one, the lower wins" {
+  // With the standard bias of 0, the offset is 196 and the unit is 2, so 197.25 becomes infinite.
+  (values, tolerance) = ([197.0, 197.25], Tolerance { absolute: 2.0 })
+  expect Format(1, 0, bias: 1, is_signed: false, offset: 197.0).meets(values, tolerance)
+  expect from_offset(values, tolerance) == Format(1, 0, bias: -1, is_signed: false, offset: 196.0)
+}
+
 test "no data gets no offset" { expect from_offset([]) == propose([], Tolerance {}) }
 
 test "an infinity has to be on the offset's side" {
