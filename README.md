@@ -34,9 +34,10 @@ demo/main.stet is a longer example.
 | `bias` | 2^(exponent_bits - 1) - 1 | A normal value is 1.fraction × 2^(exponent field - bias). |
 | `is_signed` | `true` | There's no sign bit. |
 | `specials` | `:ieee`: the top exponent holds infinity and, if there are fraction bits, NaN | `:nan_only` sets aside just the pattern of all ones, for NaN. `:finite` sets aside none. |
-| `has_subnormals` | `true` | The lowest exponent is a normal one, except that the pattern of all zeros is 0. |
+| `has_subnormals` | `true` | The lowest exponent is a normal one, except that the pattern of all zeros is 0. So its smallest values don't match hardware that flushes to zero, and a format with no 0, such as OCP's E8M0, can't be defined. |
+| `offset` | 0 or -0, for none | The values start there, and run away from zero. See Offsets, below. |
 
-`binary64`, `binary32`, `binary16`, `bfloat16`, `e5m2`, `e4m3` and `e2m1` are ready-made. A format has `width()`, `largest()`, `smallest()`, `has_infinity()` and `has_nan()`.
+`binary64`, `binary32`, `binary16`, `bfloat16`, `e5m2`, `e4m3` and `e2m1` are ready-made. A format has `width()`, `offset()`, `largest()`, `smallest()`, `has_infinity()` and `has_nan()`.
 
 ## Calls
 | Call | What it does |
@@ -48,36 +49,61 @@ demo/main.stet is a longer example.
 | `format.encode(value, rounding)` | Returns one value's bit pattern, as `code`, and its `outcome`. |
 | `format.decode(code)` | Returns a bit pattern's value. The pattern has to fit the width, which `has_code` tests. |
 | `format.round(value, rounding)` | Returns what a value would be stored as. |
-| `propose(values, tolerance, rounding)` | Returns a narrowest format that meets the tolerance. Pack with the same rounding. |
+| `propose(values, tolerance, rounding, may_use_offset)` | Returns a narrowest format that meets the tolerance, with no offset unless you allow one. Pack with the same rounding. |
 | `format.meets(values, tolerance, rounding)` | Says whether a format meets it. |
 
 **Rounding** is Stet's `Round`: `:half_even` if you leave it out, `:half_up`, `:half_down`, `:up`, `:down`, `:ceiling` or `:floor`. "Up" is away from zero, and "down" is toward it.
 
 **The report** counts each value once:
 - `exact`: it comes back equal, or is a NaN that comes back as one.
-- `overflowed`: it's outside the range, even after rounding. It becomes an infinity, or the largest value if the format has no infinity or the rounding is toward zero. In an unsigned format, any negative value overflows to 0.
+- `overflowed`: it's outside the range, even after rounding. It becomes an infinity, or the largest value if the format has no infinity or the rounding is toward zero. In an unsigned format with no offset, any negative value overflows to 0.
 - `vanished`: it was rounded to 0.
 - `rounded`: it was rounded to something else.
 
-**A tolerance** has an `absolute` margin and a `relative` one, which are 0 if left out. A finite `x` may be stored as a finite `y` if `|y - x| <= absolute` or `|y - x| <= relative * |x|`, worked out in F64. An infinity or a NaN has to stay what it is. A proposal fits just the data that it was given, and may have no room for anything larger.
+**A tolerance** has an `absolute` margin and a `relative` one, which are 0 if left out. A finite `x` may be stored as a finite `y` if `|y - x| <= absolute` or `|y - x| <= relative * |x|`, worked out in F64. An infinity or a NaN has to stay what it is. A proposal fits just the data that it was given, and may have no room for anything larger. It may even overflow within the tolerance, as when 15.1 is held at a largest value of 15, so its report can count overflows.
 
-Values below 1e-308, as in a tail that decays to 0, can force a proposal to have up to 52 fraction bits. A relative margin on the very smallest is also coarse, and can allow up to twice the error that you asked for. If such values may be stored as 0, say so with `absolute: 1e-307`.
+Values below 1e-308, as in a tail that decays to 0, can force a proposal to have up to 52 fraction bits, since the bias stops at 1023. A relative margin on the very smallest is also coarse, and can allow up to twice the error that you asked for. If such values may be stored as 0, say so with `absolute: 1e-307`.
+
+## Offsets
+Measurements far from zero waste bits on what they all share. An offset saves those, and the report and the tolerance still describe your own numbers.
+
+```stet
+times = List.filled_by(256, i => 1.8e9 + F64(i))  // These take 31 bits with no offset.
+format = anyfloat.propose(times, Tolerance {}, may_use_offset: true)
+Console.print("{format}")  // unsigned e1m7, bias -6, finite only, subnormals, offset 1800000000
+
+by_hand = Format(2, 2, is_signed: false, offset: -1000.0)
+Console.print("{by_hand.round(-1001.1, :floor)}")  // -1001.25
+```
+
+A pattern that would stand for v stands for exactly offset + v, or offset - v if the offset is negative. So the infinity has the offset's sign, `smallest()` is the offset, and `largest()` is the finite value farthest from zero, with its sign. NaNs, the width and the layout don't change.
+
+A format's *unit* is 2^(1 - bias - fraction_bits), or half of that without subnormals. If the rest of a format is supported, `Format` fails with `:offset` unless:
+- the format is unsigned;
+- the offset is finite, and a whole number of units;
+- every finite value is less than 2^53 units from zero, and within an F64's range.
+
+**Rounding** goes by the real value, so `:floor` never goes higher and `:down` is toward zero. An even tie goes to the even pattern. A value that's nearer to zero than the offset, or of the other sign, is stored as the offset and has overflowed, in every rounding and even if it's an infinity. One that's rounded to the offset counts as rounded, so nothing vanishes.
+
+**A proposal** with `may_use_offset: true` has more candidates, if the finite values are all above zero or all below it. Each unsigned format is then also tried with one offset: the finite value nearest to zero, rounded toward zero to a whole number of that format's units. An offset that's 0 or refused adds no candidate. **Other offsets aren't searched,** so one that you choose yourself may give a narrower format. At equal width, a format with no offset wins.
 
 ## Speed
-On one core of a Xeon with AVX-512, packing takes about 5 ns a value and unpacking about 3, where copying the array takes 2. A proposal for ten million values takes about 0.1 s, and one for just a few can take 30 ms if it needs many fraction bits. Without AVX-512, packing and unpacking are somewhat slower, and a proposal takes three or four times as long. To time it yourself, run `stet build bench/main.stet -o tmp/bench && tmp/bench`.
+On one core of a Xeon with AVX-512, packing takes about 5 ns a value and unpacking about 3, where copying the array takes 2. A proposal for ten million values takes about 0.1 s, and one for just a few can take 30 ms if it needs many fraction bits. Without AVX-512, packing and unpacking are somewhat slower, and a proposal takes three or four times as long. With an offset, packing and unpacking take about twice as long, and a proposal for ten million values takes 0.1 to 0.2 s. Without AVX-512, each of the three takes about three times as long as that. To time it yourself, run `stet build bench/main.stet -o tmp/bench && tmp/bench`.
 
 ## What's proved
-These hold for every supported format, rounding mode and input. parts/meaning.stet defines a pattern's value and each rounding in exact arithmetic, and parts/laws.stet has the rules that span several calls.
+These hold for every supported format, with or without an offset, and for every rounding mode and input. parts/meaning.stet defines a pattern's value and each rounding in exact arithmetic, and parts/laws.stet has the rules that span several calls.
 
 - Every finite bit pattern survives decoding and encoding again unchanged.
 - Rounding never reverses the order of two values.
 - Decoding gives a pattern's exact value, and encoding gives the pattern that the rounding mode calls for. A value that's in range is never rounded the wrong way, or past another of the format's values, and the three `half` modes give a nearest one.
+- An offset adds no error: a pattern's value is exactly the offset, plus or minus its value without one. A value that's short of the offset is stored as that and reported as an overflow, and nothing vanishes.
 - A NaN is stored with no sign, as the quiet NaN of an `:ieee` format or the one NaN of a `:nan_only` one.
 - `pack` puts each value's pattern where the layout says, in the fewest bytes that have room, and the padding is zero. Unpacking gives the rounded values. The report's counts are right, and a number is called exact just when it comes back equal.
-- A proposed format meets the tolerance on every supplied value, and no narrower supported format does. Packing those values in it succeeds, and each comes back within the tolerance.
-- Of the equally narrow formats that meet the tolerance, none comes before the proposed one in the order that NOTES.md gives, which ends with the bias nearest to the standard one. They have a sign just when some negative value can't be stored as 0. No values, or only zeros, take one bit.
+- A proposed format meets the tolerance on every supplied value, and no narrower candidate does. The candidates are all of the formats with no offset and, if you allow one, those that Offsets describes. Packing those values in it succeeds, and each comes back within the tolerance.
+- Of the equally narrow candidates that meet the tolerance, none comes before the proposed one in the order that NOTES.md gives, which ends with the bias nearest to the standard one, and the lower of two. If no offset is allowed, they have a sign just when some negative value can't be stored as 0. No values, or only zeros, take one bit.
+- A proposal has no offset unless you allow one. Allowing one changes the proposal only if that makes it narrower.
 - `Format` keeps the widths and options that it's given. Options that are left out are as in the table above, and a rounding that's left out is `:half_even`.
-- `Format`, `encode`, `round`, `pack` and `Packed` fail just when this page says. `NanAt` names the first NaN, `WrongSize` has both sizes, and `Unsupported` names a width that's out of range, or else the bias.
+- `Format`, `encode`, `round`, `pack` and `Packed` fail just when this page says. `NanAt` names the first NaN, `WrongSize` has both sizes, and `Unsupported` names a width that's out of range, or else the bias, or else the offset.
 - `pack`, `unpack` and `propose` always finish. Nothing panics, short of running out of memory, unless you give `decode` a pattern that's too wide, or give a count outside 0 to 2^56, or a margin that's negative or NaN.
 
 The proofs stop at the source code. They rely on the claims of Stet's own libraries, and don't cover the machine code that it's built into. "Within the tolerance" is worked out in F64 as described above, and not in exact arithmetic.
@@ -88,6 +114,6 @@ That a pattern given to `decode` fits the width, that a count is from 0 to 2^56,
 ## What's only tested
 - That the ready-made formats are the standard ones. The 16-, 32- and 64-bit ones are compared with the standard library and the processor.
 - That a margin is 0 if it's left out.
-- That two biases never tie for the nearest, because those that work are consecutive. The search doesn't rely on it.
+- That with no offset, two biases never tie for the nearest, because those that work are consecutive. The search doesn't rely on it.
 - The wording of the messages, and how a format and a report print.
-- That the built vector loops agree with the code for one value. The scripts in test/ try NaNs, infinities, ties and values that are out of range, on over 300 formats in every rounding. They run without AVX-512, and also with it if the machine has it.
+- That the built vector loops agree with the code for one value. The scripts in test/ try NaNs, infinities, ties and values that are out of range, on over 300 formats with no offset and over 300 with one, in every rounding. They run without AVX-512, and also with it if the machine has it.

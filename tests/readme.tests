@@ -13,3 +13,13 @@ test "the example in README.md gives what its comments say" {
     expect (stored - readings[i]).abs() <= 0.001 * readings[i].abs()
   }
 }
+
+test "so does its example of offsets" {
+  times = List.filled_by(256, i => 1.8e9 + F64(i))
+  expect anyfloat.propose(times, Tolerance {}).width() == 31
+  format = anyfloat.propose(times, Tolerance {}, may_use_offset: true)
+  expect "{format}" == "unsigned e1m7, bias -6, finite only, subnormals, offset 1800000000"
+
+  by_hand = Format(2, 2, is_signed: false, offset: -1000.0)
+  expect "{by_hand.round(-1001.1, :floor)}" == "-1001.25"
+}
