@@ -88,7 +88,7 @@ A format's *unit* is 2^(1 - bias - fraction_bits), or half of that without subno
 **A proposal** with `may_use_offset: true` has more candidates, if the finite values are all above zero or all below it. Each unsigned format is then also tried with one offset: the finite value nearest to zero, rounded toward zero to a whole number of that format's units. An offset that's 0 or refused adds no candidate. **Other offsets aren't searched,** so one that you choose yourself may give a narrower format. At equal width, a format with no offset wins.
 
 ## Speed
-On one core of a Xeon with AVX-512, packing takes about 5 ns a value and unpacking about 3, where copying the array takes 2. A proposal for ten million values takes about 0.1 s, and one for just a few can take 30 ms if it needs many fraction bits. Without AVX-512, packing and unpacking are somewhat slower, and a proposal takes three or four times as long. With an offset, packing and unpacking take about twice as long, and a proposal for ten million values takes 0.1 to 0.2 s. Without AVX-512, each of the three takes about three times as long as that. To time it yourself, run `stet build bench/main.stet -o tmp/bench && tmp/bench`.
+On one core of a Xeon with AVX-512, packing takes about 5 ns a value and unpacking about 3, where copying the array takes 2. A proposal for ten million values takes about 0.1 s, and one for just a few can take 30 ms if it needs many fraction bits. Without AVX-512, packing and unpacking are somewhat slower, and a proposal takes three or four times as long. With an offset, packing and unpacking take about twice as long, and a proposal for ten million values takes 0.1 to 0.2 s. Without AVX-512, each of the three takes three or four times as long as that. To time it yourself, run `stet build bench/main.stet -o tmp/bench && tmp/bench`.
 
 ## What's proved
 These hold for every supported format, with or without an offset, and for every rounding mode and input. parts/meaning.stet defines a pattern's value and each rounding in exact arithmetic, and parts/laws.stet has the rules that span several calls.
