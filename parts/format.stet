@@ -31,6 +31,8 @@ pub type Format {
   pub readonly specials: Specials,
   // Without subnormals, the exponent field 0 is a normal one, except that the code 0 is zero.
   pub readonly has_subnormals: Bool,
+  // With plain zeros, a value that becomes 0 loses its sign, so only -0.0 is stored as minus zero.
+  pub readonly has_plain_zeros: Bool = false,
   // The offset, in units. An F64 here would stop a Format from being a Map's key.
   offset_units: Int where -(1 << 53) < it < 1 << 53 = 0,
 }
@@ -38,6 +40,7 @@ pub type Format {
     <= bias
     <= highest_bias(fraction_bits, has_subnormals)
   claim @offset_units == 0 or @has_room_for(@offset_size())
+  claim @is_signed or not @has_plain_zeros
 
 pub Format is Equal
 
@@ -57,7 +60,7 @@ pub Unsupported is Shown {
 }
 
 // Whatever is left out is as in IEEE 754, where the bias is 2^(exponent_bits - 1) - 1. With an
-// offset, the values start there and run away from 0.
+// offset, the values start there and run away from 0. An unsigned format ignores `has_plain_zeros`.
 pub fn Format.new(
   exponent_bits: Int,
   fraction_bits: Int,
@@ -66,6 +69,7 @@ pub fn Format.new(
   specials: Specials = :ieee,
   has_subnormals: Bool = true,
   offset: F64 = 0.0,
+  has_plain_zeros: Bool = false,
 ) -> Format fails Unsupported {
   claim (succeeds or fails :offset(_))
     == (1 <= exponent_bits <= 11 and 0 <= fraction_bits <= 52 and {
@@ -82,6 +86,7 @@ pub fn Format.new(
       and result.specials == specials
       and result.has_subnormals == has_subnormals
       and result.offset() == offset
+      and result.has_plain_zeros == (has_plain_zeros and is_signed)
   }
 
   // Once the rest is supported, an offset is refused just when it has to be.
@@ -120,11 +125,20 @@ pub fn Format.new(
     bias: chosen,
     specials,
     has_subnormals,
+    has_plain_zeros: has_plain_zeros and is_signed,
   }
 
   if offset == 0.0 { return format }
   proof same_codes_start_alike(format, offset)
   format.starting_at(offset) else fail :offset(offset)
+}
+
+// Returns the same format with plain zeros. An unsigned one has no minus zero, and stays as it is.
+pub fn Format.with_plain_zeros(self) -> Format {
+  claim result.has_plain_zeros == @is_signed
+  claim result.has_same_codes(self) and identical(result.offset(), @offset())
+
+  Format { ..self, has_plain_zeros: @is_signed }
 }
 
 pub const binary64: Format = standard(11, 52, :ieee)
@@ -204,6 +218,7 @@ pub Format is Shown {
 
     small = if @has_subnormals { "subnormals" } else { "no subnormals" }
     offset = if @has_offset() { ", offset {@offset()}" } else { "" }
-    "{sign} e{@exponent_bits}m{@fraction_bits}, bias {@bias}, {specials}, {small}{offset}"
+    zeros = if @has_plain_zeros { ", plain zeros" } else { "" }
+    "{sign} e{@exponent_bits}m{@fraction_bits}, bias {@bias}, {specials}, {small}{offset}{zeros}"
   }
 }

@@ -188,7 +188,7 @@ pub proof fn narrowest_is_signed_only_if_needed(
   claim format.is_signed == any value in values { needs_sign(value, tolerance) }
 
   // If no value needs the sign, this would do as well, and is a bit narrower.
-  unsigned = Format { ..format, is_signed: false }
+  unsigned = Format { ..format, is_signed: false, has_plain_zeros: false }
   prove every value in values {
     if format.keeps(value, tolerance, rounding) {
       unsigned.keeps(value, tolerance, rounding) == not needs_sign(value, tolerance)

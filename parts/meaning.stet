@@ -105,7 +105,7 @@ pub spec fn Format.can_start_at(self, offset: F64) -> Bool {
   offset.is_finite() and size_of(offset) % @unit_size() == 0 and @has_room_for(size_of(offset))
 }
 
-// Whether two formats differ in nothing but their offsets.
+// Whether two formats differ in nothing but their offsets and plain zeros.
 pub spec fn Format.has_same_codes(self, other: Format) -> Bool {
   @is_signed == other.is_signed
     and @exponent_bits == other.exponent_bits
@@ -211,7 +211,11 @@ pub spec fn Format.encodes_as(
     return code == 0 and outcome == if is_kept { :exact } else { :overflowed }
   }
 
-  unsigned = if is_negative and @is_signed { code - @unsigned_count() } else { code }
+  // With plain zeros, the code 0 takes the place of minus zero, for any value but -0.0.
+  is_plain = @has_plain_zeros and value != 0.0
+  if is_plain and code == @unsigned_count() { return false }
+  has_sign = is_negative and @is_signed and not (is_plain and code == 0)
+  unsigned = if has_sign { code - @unsigned_count() } else { code }
   if value.is_finite() {
     @rounds_to(size_of(value) - @offset_size(), is_negative, rounding, unsigned, outcome)
   } else if @specials is :ieee {

@@ -131,7 +131,7 @@ proof fn binary64_meets_any(demand: Demand) {
 }
 
 proof fn dropping_the_sign(format: Format, value: F64, tolerance: Tolerance, rounding: Round) {
-  spec unsigned = Format { ..format, is_signed: false }
+  spec unsigned = Format { ..format, is_signed: false, has_plain_zeros: false }
 
   require not format.has_offset()
 

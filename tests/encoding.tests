@@ -86,7 +86,8 @@ test "any format agrees with the model" (rounding: Round, _seed: u64) {
 }
 
 test "every finite code of the narrow formats survives decoding and encoding" {
-  for format in model.formats_of(each(1..=6), [-1000, 0, 3, 1022, 1023]) {
+  formats = model.formats_of(each(1..=6), [-1000, 0, 3, 1022, 1023])
+  for format in formats + formats.map(format => format.with_plain_zeros()) {
     for code in 0..u64(1) << format.width() {
       x = format.decode(code)
       if not x.is_finite() { continue }

@@ -72,8 +72,20 @@ pub fn with_offset(format: Format, offset: F64) -> Format {
   )
 }
 
-// Encodes a finite value, by searching for the codes on either side of it.
+// Encodes a finite value. Plain zeros store minus zero as all zeros, unless that's the value
+// itself.
 pub fn encode(format: Format, x: F64, rounding: Round) -> Encoded {
+  encoded = encode_with_sign(format, x, rounding)
+  became_minus_zero = encoded.code == sign_bit(format) and encoded.outcome is not :exact
+  if format.has_plain_zeros and became_minus_zero {
+    Encoded { ..encoded, code: 0 }
+  } else {
+    encoded
+  }
+}
+
+// Searches for the codes on either side of a value.
+fn encode_with_sign(format: Format, x: F64, rounding: Round) -> Encoded {
   offset = format.offset()
   is_short = if offset < 0.0 { x > offset } else { x < offset and not format.is_signed }
   if is_short { return Encoded { code: 0, outcome: :overflowed } }
