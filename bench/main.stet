@@ -25,6 +25,11 @@ fn main() {
     }
   }
 
+  // Nine in ten of these vanish.
+  tiny = values.map(x => x * 0.0006)
+  _ = time("pack 8 bits, tiny values", () => anyfloat.e4m3.pack(tiny))
+  _ = time("the same, with plain zeros", () => anyfloat.e4m3.with_plain_zeros().pack(tiny))
+
   times = values.map(x => 1.8e9 + 1e4 * x.abs())
   from_offset = Format(1, 16, bias: -14, is_signed: false, specials: :finite, offset: 1.8e9)
   (packed, _) = time("pack 17 bits, from an offset", () => from_offset.pack(times))

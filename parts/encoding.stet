@@ -84,9 +84,8 @@ inline fn Format.store_from_zero(self, value: F64, rounding: Round) -> Stored {
   if is_negative and not @is_signed { return Stored { code: 0, has_overflowed: magnitude > 0 } }
 
   // -0.0 keeps its sign, or the code of minus zero wouldn't survive decoding and encoding.
-  is_plain_zero = @has_plain_zeros and unsigned.code == 0 and magnitude > 0
-  has_sign = is_negative and not is_plain_zero
-  Stored { ..unsigned, code: unsigned.code + if has_sign { @sign_bit() } else { 0 } }
+  if @has_plain_zeros and unsigned.code == 0 and magnitude > 0 { return unsigned }
+  Stored { ..unsigned, code: unsigned.code + if is_negative { @sign_bit() } else { 0 } }
 }
 
 inline fn Format.store_from_offset(self, value: F64, rounding: Round) -> Stored {

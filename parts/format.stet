@@ -141,6 +141,8 @@ pub fn Format.with_plain_zeros(self) -> Format {
   Format { ..self, has_plain_zeros: @is_signed }
 }
 
+inline fn Format.without_plain_zeros(self) -> Format { Format { ..self, has_plain_zeros: false } }
+
 pub const binary64: Format = standard(11, 52, :ieee)
 pub const binary32: Format = standard(8, 23, :ieee)
 pub const binary16: Format = standard(5, 10, :ieee)

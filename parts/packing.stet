@@ -138,9 +138,11 @@ simd fn Format.store_block(
   require codes.size == values.size
   proved require report.total() + values.size <= 1 << 56
 
-  // The arms are alike on purpose, as parts/offsets.stet explains.
+  // The arms are alike on purpose, as parts/offsets.stet explains. Plain zeros get one likewise.
   simd512.enable()
   if @has_offset() {
+    @store_each(values, rounding, edit codes, edit report)
+  } else if @has_plain_zeros {
     @store_each(values, rounding, edit codes, edit report)
   } else {
     @store_each(values, rounding, edit codes, edit report)

@@ -70,8 +70,10 @@ simd fn Format.first_miss(self, values: [F64], tolerance: Tolerance, rounding: R
   none
 }
 
+// A tolerance can't tell the two zeros apart, so this spends no time on plain zeros.
 inline fn Format.keeps(self, value: F64, tolerance: Tolerance, rounding: Round) -> Bool {
-  @can_hold(value) and tolerance.allows(value, @load(@store(value, rounding).code))
+  format = @without_plain_zeros()
+  @can_hold(value) and tolerance.allows(value, format.load(format.store(value, rounding).code))
 }
 
 // Returns a format that meets the tolerance, and is as narrow as any candidate that does. Of those,

@@ -192,7 +192,9 @@ fn main() {
     (11, 0),
     (11, 52),
   ].flat_map(((exponent_bits, fraction_bits)) => formats_of(exponent_bits, fraction_bits))
-  formats = from_zero + (from_zero + formats_of(1, 51)).flat_map(with_offsets)
+  plain = from_zero.filter(format => format.is_signed).map(format => format.with_plain_zeros())
+  formats = from_zero + plain + (from_zero + formats_of(1, 51)).flat_map(with_offsets)
+  demand(plain.size > 150, "few formats have plain zeros")
   demand(formats.count(format => format.offset() != 0.0) > 300, "few formats have an offset")
   for rounding in Round.all {
     reports = formats.map(format => check(format, rounding, edit rng) catch Mismatch(e) {
