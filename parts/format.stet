@@ -135,7 +135,7 @@ pub fn Format.new(
 
 // Returns the same format with plain zeros. An unsigned one has no minus zero, and stays as it is.
 pub fn Format.with_plain_zeros(self) -> Format {
-  claim result.has_plain_zeros == @is_signed
+  claim result.has_plain_zeros == @is_signed and (@is_signed or result == self)
   claim result.has_same_codes(self) and identical(result.offset(), @offset())
 
   Format { ..self, has_plain_zeros: @is_signed }

@@ -1,5 +1,5 @@
 // The rules that take more than one call to state. Each holds for every format and rounding, with
-// or without an offset, unless it says otherwise.
+// or without an offset or plain zeros, unless it says otherwise.
 
 part of anyfloat
 
@@ -49,6 +49,65 @@ pub proof fn short_values_overflow_to_offset(format: Format, value: F64, roundin
 
   zero_has_no_size(format)
   sizes_are_in_order(format.round(value, rounding), offset)
+}
+
+// With plain zeros, whatever vanishes has the code of all zeros, and only -0.0 comes back as -0.0.
+pub proof fn plain_zeros_have_no_sign(format: Format, value: F64, rounding: Round) {
+  spec encoded = format.encode(value, rounding)
+  spec stored = format.round(value, rounding)
+
+  require format.has_plain_zeros, format.has_nan() or not value.is_nan()
+
+  claim if encoded.outcome == :vanished { encoded.code == 0 and identical(stored, 0.0) }
+  claim identical(stored, -0.0) == identical(value, -0.0)
+
+  // Only the code 0 has no size.
+  zero_has_no_size(format)
+  code_size_rises(format, 0, format.without_sign(encoded.code))
+  f64_size_rises(0, magnitude_bits(stored))
+  goes_past_bounds(format, 0, size_of(value), has_minus(value), rounding)
+  if value == 0.0 {
+    own_size_is_kept(
+      format,
+      0,
+      has_minus(value),
+      rounding,
+      format.without_sign(encoded.code),
+      encoded.outcome,
+    )
+  }
+}
+
+// Plain zeros change a code just when it's minus zero's and the value isn't -0.0. They never change
+// an outcome, or the number that comes back.
+pub proof fn plain_zeros_only_change_minus_zero(format: Format, value: F64, rounding: Round) {
+  spec plain = format.with_plain_zeros()
+  spec (encoded, stored) = (format.encode(value, rounding), format.round(value, rounding))
+  spec loses_sign = identical(stored, -0.0) and not identical(value, -0.0)
+
+  require format.has_nan() or not value.is_nan()
+
+  claim plain.encode(value, rounding)
+    == if loses_sign { Encoded { ..encoded, code: 0 } } else { encoded }
+  claim identical(plain.round(value, rounding), if loses_sign { 0.0 } else { stored })
+}
+
+pub proof fn plain_zeros_decode_alike(format: Format, code: u64) {
+  spec plain = format.with_plain_zeros()
+
+  require format.has_code(code)
+
+  claim plain.width() == format.width() and identical(plain.decode(code), format.decode(code))
+}
+
+pub proof fn plain_zeros_meet_the_same_tolerances(
+  format: Format,
+  values: [F64],
+  tolerance: Tolerance,
+  rounding: Round,
+) {
+  claim format.with_plain_zeros().meets(values, tolerance, rounding)
+    == format.meets(values, tolerance, rounding)
 }
 
 pub proof fn rounding_keeps_order(format: Format, low: F64, high: F64, rounding: Round) {
@@ -238,4 +297,5 @@ pub proof fn options_default_to_ieee(exponent_bits: ExponentBits, fraction_bits:
 
   claim format.is_signed and format.specials is :ieee and format.has_subnormals
   claim format.bias == (1 << (exponent_bits - 1)) - 1 and format.offset() == 0.0
+  claim not format.has_plain_zeros
 }

@@ -90,6 +90,7 @@ pub fn propose(
   may_use_offset: Bool = false,
 ) -> Format {
   claim terminates
+  claim not result.has_plain_zeros
   claim result.is_candidate(values, may_use_offset) and result.meets(values, tolerance, rounding)
   claim every other: Format {
     if other.is_candidate(values, may_use_offset) and other.width() < result.width() {
@@ -127,7 +128,8 @@ pub fn propose(
   binary64  // This holds every F64 exactly.
 }
 
-// Whether a proposal for these values may be this format.
+// Whether a proposal for these values is weighed against this format. One with plain zeros counts,
+// though it's never proposed.
 pub spec fn Format.is_candidate(self, values: [F64], may_use_offset: Bool) -> Bool {
   @offset_units == 0 or may_use_offset and @starts_at_nearest(values)
 }
@@ -274,7 +276,7 @@ fn with_sign_of(value: F64, size: F64) -> F64 {
   if value < 0.0 { -size } else { size }
 }
 
-// A format, apart from its bias and the offset that goes with that.
+// A format, apart from its bias, the offset that goes with that, and plain zeros.
 data Shape {
   is_signed: Bool,
   exponent_bits: ExponentBits,
@@ -427,7 +429,7 @@ inline fn search_biases(shape: Shape, demand: Demand, edit hard: HardValues) -> 
   proved require hard.are_in(demand)
   claim hard.are_in(demand)
   claim if result is some(format) {
-    format.shape() == shape and demand.is_met_by(format)
+    format.shape() == shape and not format.has_plain_zeros and demand.is_met_by(format)
   } else {
     demand.rules_out(shape, low: -max_exponent, end: max_exponent + 1)
   }
@@ -464,7 +466,10 @@ inline fn try_bias(shape: Shape, bias: Bias, demand: Demand, edit hard: HardValu
   proved require hard.are_in(demand)
   claim hard.are_in(demand)
   claim if result is some(format) {
-    format.shape() == shape and format.bias == bias and demand.is_met_by(format)
+    format.shape() == shape
+      and format.bias == bias
+      and not format.has_plain_zeros
+      and demand.is_met_by(format)
   } else {
     demand.rules_out(shape, bias, bias + 1)
   }

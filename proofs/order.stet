@@ -136,7 +136,6 @@ proof fn encodings_keep_order(
     and format.rank(a.code) <= format.rank(b.code)
 
   sizes_are_in_order(low, high)
-  sign = if format.is_signed { format.unsigned_count() } else { 0 }
   (low_size, high_size) =
     (size_of(low) - format.offset_size(), size_of(high) - format.offset_size())
   if format.is_short_of_range(low) or format.is_short_of_range(high) { return }
@@ -152,9 +151,9 @@ proof fn encodings_keep_order(
         low_size,
         true,
         rounding,
-        b.code - sign,
+        format.without_sign(b.code),
         b.outcome,
-        a.code - sign,
+        format.without_sign(a.code),
         a.outcome,
       )
     }
