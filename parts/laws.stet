@@ -66,16 +66,6 @@ pub proof fn plain_zeros_have_no_sign(format: Format, value: F64, rounding: Roun
   code_size_rises(format, 0, format.without_sign(encoded.code))
   f64_size_rises(0, magnitude_bits(stored))
   goes_past_bounds(format, 0, size_of(value), has_minus(value), rounding)
-  if value == 0.0 {
-    own_size_is_kept(
-      format,
-      0,
-      has_minus(value),
-      rounding,
-      format.without_sign(encoded.code),
-      encoded.outcome,
-    )
-  }
 }
 
 // Plain zeros change a code just when it's minus zero's and the value isn't -0.0. They never change
