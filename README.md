@@ -36,6 +36,7 @@ demo/main.stet is a longer example.
 | `specials` | `:ieee`: the top exponent holds infinity and, if there are fraction bits, NaN | `:nan_only` sets aside just the pattern of all ones, for NaN. `:finite` sets aside none. |
 | `has_subnormals` | `true` | The lowest exponent is a normal one, except that the pattern of all zeros is 0. So its smallest values don't match hardware that flushes to zero, and a format with no 0, such as OCP's E8M0, can't be defined. |
 | `offset` | 0 or -0, for none | The values start there, and run away from zero. See Offsets, below. |
+| `has_plain_zeros` | `false` | A value that becomes 0 loses its sign. See Plain zeros, below. |
 
 `binary64`, `binary32`, `binary16`, `bfloat16`, `e5m2`, `e4m3` and `e2m1` are ready-made. A format has `width()`, `offset()`, `largest()`, `smallest()`, `has_infinity()` and `has_nan()`.
 
@@ -87,22 +88,37 @@ A format's *unit* is 2^(1 - bias - fraction_bits), or half of that without subno
 
 **A proposal** with `may_use_offset: true` has more candidates, if the finite values are all above zero or all below it. Each unsigned format is then also tried with one offset: the finite value nearest to zero, rounded toward zero to a whole number of that format's units. An offset that's 0 or refused adds no candidate. **Other offsets aren't searched,** so one that you choose yourself may give a narrower format. At equal width, a format with no offset wins.
 
+## Plain zeros
+A small negative value that vanishes keeps its sign bit, so a sparse array is full of random bits and compresses badly. With plain zeros, it's stored as the pattern of all zeros, and comes back as 0.0. Define a format with `has_plain_zeros: true`, or call `with_plain_zeros()` on any format, which never fails.
+
+```stet
+format = anyfloat.e4m3.with_plain_zeros()
+Console.print("{format}")  // signed e4m3, bias 7, NaN only, subnormals, plain zeros
+(packed, _) = format.pack([-0.0001, 0.0001, -1.0])
+Console.print("{packed.bytes[0]}")  // 0, where e4m3 gives 128
+```
+
+That goes for any value that would be stored as minus zero, in every rounding, with one exception: **-0.0 itself keeps its sign.** The pattern of minus zero still decodes to it, and every finite pattern has to survive decoding and encoding. If your data may hold -0.0, as it can after being unpacked from bytes without the option, add 0.0 to each value first, which changes no other number.
+
+The other values, the outcomes, the report, the width and the layout don't change. Nor does decoding, so bytes that were packed with the option can be read without it, and the other way round. `format.has_plain_zeros` reads it back, and a signed format with it is unequal to the one without. An unsigned format has no minus zero, so it stays as it is, with the option off. Proposals and the ready-made formats never have it.
+
 ## Speed
-On one core of a Xeon with AVX-512, packing takes about 5 ns a value and unpacking about 3, where copying the array takes 2. A proposal for ten million values takes about 0.1 s, and one for just a few can take 30 ms if it needs many fraction bits. Without AVX-512, packing and unpacking are somewhat slower, and a proposal takes three or four times as long. With an offset, packing and unpacking take about twice as long, and a proposal for ten million values takes 0.1 to 0.2 s. Without AVX-512, each of the three takes three or four times as long as that. To time it yourself, run `stet build bench/main.stet -o tmp/bench && tmp/bench`.
+On one core of a Xeon with AVX-512, packing takes about 5 ns a value and unpacking about 3, where copying the array takes 2. A proposal for ten million values takes about 0.1 s, and one for just a few can take 30 ms if it needs many fraction bits. Without AVX-512, packing and unpacking are somewhat slower, and a proposal takes three or four times as long. With an offset, packing and unpacking take about twice as long, and a proposal for ten million values takes 0.1 to 0.2 s. Without AVX-512, each of the three takes three or four times as long as that. Packing takes about as long with plain zeros as without. To time it yourself, run `stet build bench/main.stet -o tmp/bench && tmp/bench`.
 
 ## What's proved
-These hold for every supported format, with or without an offset, and for every rounding mode and input. parts/meaning.stet defines a pattern's value and each rounding in exact arithmetic, and parts/laws.stet has the rules that span several calls.
+These hold for every supported format, with or without an offset or plain zeros, and for every rounding mode and input. parts/meaning.stet defines a pattern's value and each rounding in exact arithmetic, and parts/laws.stet has the rules that span several calls.
 
 - Every finite bit pattern survives decoding and encoding again unchanged.
 - Rounding never reverses the order of two values.
 - Decoding gives a pattern's exact value, and encoding gives the pattern that the rounding mode calls for. A value that's in range is never rounded the wrong way, or past another of the format's values, and the three `half` modes give a nearest one.
 - An offset adds no error: a pattern's value is exactly the offset, plus or minus its value without one. A value that's short of the offset is stored as that and reported as an overflow, and nothing vanishes.
+- With plain zeros, every value that vanishes is stored as the pattern of all zeros, and only -0.0 comes back as -0.0. Any other value that would come back as -0.0 gets that pattern too, and nothing else changes: no other value's pattern, no outcome, and not the width or what a pattern decodes to. A format meets a tolerance with plain zeros just when it does without.
 - A NaN is stored with no sign, as the quiet NaN of an `:ieee` format or the one NaN of a `:nan_only` one.
 - `pack` puts each value's pattern where the layout says, in the fewest bytes that have room, and the padding is zero. Unpacking gives the rounded values. The report's counts are right, and a number is called exact just when it comes back equal.
 - A proposed format meets the tolerance on every supplied value, and no narrower candidate does. The candidates are all of the formats with no offset and, if you allow one, those that Offsets describes. Packing those values in it succeeds, and each comes back within the tolerance.
 - Of the equally narrow candidates that meet the tolerance, none comes before the proposed one in the order that NOTES.md gives, which ends with the bias nearest to the standard one, and the lower of two. If no offset is allowed, they have a sign just when some negative value can't be stored as 0. No values, or only zeros, take one bit.
-- A proposal has no offset unless you allow one. Allowing one changes the proposal only if that makes it narrower.
-- `Format` keeps the widths and options that it's given. Options that are left out are as in the table above, and a rounding that's left out is `:half_even`.
+- A proposal has no offset unless you allow one. Allowing one changes the proposal only if that makes it narrower. It never has plain zeros.
+- `Format` keeps the widths and options that it's given, except that an unsigned format never has plain zeros. `with_plain_zeros` turns them on in a signed format, and changes nothing else. Options that are left out are as in the table above, and a rounding that's left out is `:half_even`.
 - `Format`, `encode`, `round`, `pack` and `Packed` fail just when this page says. `NanAt` names the first NaN, `WrongSize` has both sizes, and `Unsupported` names a width that's out of range, or else the bias, or else the offset.
 - `pack`, `unpack` and `propose` always finish. Nothing panics, short of running out of memory, unless you give `decode` a pattern that's too wide, or give a count outside 0 to 2^56, or a margin that's negative or NaN.
 
@@ -116,4 +132,4 @@ That a pattern given to `decode` fits the width, that a count is from 0 to 2^56,
 - That a margin is 0 if it's left out.
 - That with no offset, two biases never tie for the nearest, because those that work are consecutive. The search doesn't rely on it.
 - The wording of the messages, and how a format and a report print.
-- That the built vector loops agree with the code for one value. The scripts in test/ try NaNs, infinities, ties and values that are out of range, on over 300 formats with no offset and over 300 with one, in every rounding. They run without AVX-512, and also with it if the machine has it.
+- That the built vector loops agree with the code for one value. The scripts in test/ try NaNs, infinities, ties and values that are out of range, on over 300 formats with no offset, over 300 with one and over 150 with plain zeros, in every rounding. They run without AVX-512, and also with it if the machine has it.

@@ -23,3 +23,14 @@ test "so does its example of offsets" {
   by_hand = Format(2, 2, is_signed: false, offset: -1000.0)
   expect "{by_hand.round(-1001.1, :floor)}" == "-1001.25"
 }
+
+test "so does its example of plain zeros, and its advice on -0.0 works" {
+  format = anyfloat.e4m3.with_plain_zeros()
+  expect "{format}" == "signed e4m3, bias 7, NaN only, subnormals, plain zeros"
+  values = [-0.0001, 0.0001, -1.0]
+  expect "{format.pack(values).0.bytes[0]}" == "0" and anyfloat.e4m3.pack(values).0.bytes[0] == 128
+
+  unpacked = anyfloat.e4m3.pack(values).0.unpack()
+  expect format.pack(unpacked).0.bytes == [128, 0, 184]
+  expect format.pack(unpacked.map(value => value + 0.0)).0.bytes == [0, 0, 184]
+}
