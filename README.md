@@ -112,17 +112,22 @@ These hold for every supported format, with or without an offset or plain zeros,
 - Rounding never reverses the order of two values.
 - Decoding gives a pattern's exact value, and encoding gives the pattern that the rounding mode calls for. A value that's in range is never rounded the wrong way, or past another of the format's values, and the three `half` modes give a nearest one.
 - An offset adds no error: a pattern's value is exactly the offset, plus or minus its value without one. A value that's short of the offset is stored as that and reported as an overflow, and nothing vanishes.
-- With plain zeros, every value that vanishes is stored as the pattern of all zeros, and only -0.0 comes back as -0.0. Any other value that would come back as -0.0 gets that pattern too, and nothing else changes: no other value's pattern, no outcome, and not the width or what a pattern decodes to. A format meets a tolerance with plain zeros just when it does without.
+- With plain zeros, every value that vanishes, or would otherwise be stored as minus zero, is stored as the pattern of all zeros. The one exception is -0.0 itself, which keeps its sign.
+- Plain zeros change no other value's pattern, and no outcome, width or decoding. A format meets a tolerance with them just when it does without.
 - A NaN is stored with no sign, as the quiet NaN of an `:ieee` format or the one NaN of a `:nan_only` one.
 - `pack` puts each value's pattern where the layout says, in the fewest bytes that have room, and the padding is zero. Unpacking gives the rounded values. The report's counts are right, and a number is called exact just when it comes back equal.
 - A proposed format meets the tolerance on every supplied value, and no narrower candidate does. The candidates are all of the formats with no offset and, if you allow one, those that Offsets describes. Packing those values in it succeeds, and each comes back within the tolerance.
-- Of the equally narrow candidates that meet the tolerance, none comes before the proposed one in the order that NOTES.md gives, which ends with the bias nearest to the standard one, and the lower of two. If no offset is allowed, they have a sign just when some negative value can't be stored as 0. No values, or only zeros, take one bit.
+- If several candidates are equally narrow, the proposal is the first in the order of preference that NOTES.md gives under Proposals.
+- If you don't allow an offset, a proposal has a sign just when some negative value can't be stored as 0 within the tolerance. A proposal for no values, or only zeros, is one bit wide.
 - A proposal has no offset unless you allow one. Allowing one changes the proposal only if that makes it narrower. It never has plain zeros.
 - `Format` keeps the widths and options that it's given, except that an unsigned format never has plain zeros. `with_plain_zeros` turns them on in a signed format, and changes nothing else. Options that are left out are as in the table above, and a rounding that's left out is `:half_even`.
 - `Format`, `encode`, `round`, `pack` and `Packed` fail just when this page says. `NanAt` names the first NaN, `WrongSize` has both sizes, and `Unsupported` names a width that's out of range, or else the bias, or else the offset.
-- `pack`, `unpack` and `propose` always finish. Nothing panics, short of running out of memory, unless you give `decode` a pattern that's too wide, or give a count outside 0 to 2^56, or a margin that's negative or NaN.
+- `pack`, `unpack` and `propose` always finish. How soon isn't proved: `propose` can take over a minute with a relative margin of 1 or more, on huge values and an infinity (see REVIEWS.md).
+- Nothing panics, short of running out of memory or breaking one of the three checks in the next section.
 
-The proofs stop at the source code. They rely on the claims of Stet's own libraries, and don't cover the machine code that it's built into. "Within the tolerance" is worked out in F64 as described above, and not in exact arithmetic.
+The proofs stop at the source code. They rely on the claims of Stet's own libraries, and don't cover the machine code that it's built into.
+
+"Within the tolerance" is proved as it's worked out in F64, and not in exact arithmetic. The two differ by more than a last digit only at the ends of an F64's range. Where the error that you allow is below 1e-308, the real error can be up to twice that. Where it's above the largest F64, any finite value passes.
 
 ## What's checked at run time
 That a pattern given to `decode` fits the width, that a count is from 0 to 2^56, and that a margin isn't negative or NaN. A call that breaks one of these panics. So if one comes from a file or a user, test it first by `format.has_code(code)`, `Size.of(count)` or `anyfloat.Margin.of(margin)`.
