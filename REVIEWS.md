@@ -1,5 +1,60 @@
 # Reviews
 
+## 2027-01-07, second review, of 3d878b5
+This looked where the review below didn't: other builds, callers' releases, huge arrays, and a search for slow inputs. No wrong pattern, report or proposal was found. That review's two bugs are still open.
+
+### Bugs, worst first
+**1. A program that says `must not panic` can't be released if it calls `pack` or `propose`.** Add the package with `stet add`, and run `stet release` on this:
+
+```stet
+must not panic
+import local/anyfloat
+
+fn main() { Console.print("{anyfloat.e4m3.pack([1.5]).1}") }
+```
+
+It should be released, since README.md lists "Nothing panics" as proved, and the package says `must not panic` itself. Instead the release fails with "`pack` may panic", and names an unproved guard inside the package. `propose` is refused likewise. `--thorough`, `stet prove deps` and a `claim never panics` in the caller don't help.
+
+No panic was seen, and the package's own release proves all 205 guards, so the toolchain may share the blame. `Format`, `encode`, `round`, `meets`, `Packed`, `unpack` and `get` are accepted. A caller can get by with the weaker `must only panic explicitly`.
+
+**2. `propose` can take minutes under the default rounding too.** This is probably the last review's bug 1, which it only saw with `:up` or `:ceiling` and a relative margin. A fix should cover these inputs as well.
+
+```stet
+values = List.filled_by(1024, i => (-1.0).ldexp(i)) + [-F64.max_value(), -F64.infinity()]
+format = anyfloat.propose(values, Tolerance { relative: 1.0 })
+```
+
+It should take well under a second, as it does with the same 1,026 values reversed. It takes 125 s in a release. These are the times in a build, with AVX-512:
+
+| Values | Tolerance and rounding | Time |
+|-|-|-|
+| Those above | `relative: 1.0` | 160 s |
+| The same | `relative: 0.999` | 0.002 s |
+| The same, reversed | `relative: 1.0` | 0.4 s |
+| The same, all positive | `relative: 1.0` | 0.3 s |
+| The same, all positive, after one NaN | `relative: 1.0` | 105 to 126 s |
+| Those above | `relative: 1.0`, `:floor` | 132 s |
+| Those above | `absolute: F64.max_value()`, with no relative margin | 158 s |
+| 0.5^i for i below 1,100, and an infinity | `relative: 1.0`, `:up` | 2 s |
+| Just 5e-324 and an infinity | `relative: 0.999`, `:up` | 0.5 s |
+
+The last three fall outside README.md's warning, which is about a relative margin of 1 or more on huge values. Real users will rarely meet any of this: every case over 2 s had an infinity, values near the top of an F64's range, and a margin that lets every finite value be stored as 0.
+
+### Known gaps, for the owner to decide
+Each was tried. The last review's gaps still stand too.
+- **A proposal under `:floor` or `:ceiling` doesn't give bounds.** -0.04, 0.5 and 3, within an absolute 0.05 under `:floor`, get an unsigned format that stores -0.04 as 0, which is higher. Under `:ceiling`, 1, 9 and 15.1 with `relative: 1.0` all come back as 0. `meets` accepts these, and only the report's overflows show it. The last review noted the overflow, but the greater harm is to someone who chose the rounding to get safe bounds, as for bounding boxes. Nothing lets them ask for that.
+- **A format can't be saved as it is.** README.md says to keep it with the bytes, but a record that holds a `Format` or a `Packed` can't be `Json` or `Bytes`, and nothing reads a format's text. Each caller has to save eight settings and pass them back to `Format`. That works, but one who forgets the offset or the bias gets wrong numbers with no error.
+- **A NaN's payload is lost, and it's reported as exact,** even in `binary64`. The NaNs 7ff00000000007a2 and fff8000000000001 both come back as 7ff8000000000000. That merges the kinds of missing value in data that marks them by payload.
+- **A JavaScript build is 50 to 200 times slower at packing, unpacking and exact proposals** than a native one, which is all that README.md times. Packing takes 1,600 ns a value, and an exact proposal for `[0.1]` takes 1.7 s. In Wasm they take 73 ns and 33 ms.
+
+### What was tried
+- 3,000 random formats, with offsets, plain zeros and extreme biases, on ties, specials and random bytes, in slices that end around the edges of a block, with 300 proposals. The output was the same in seven builds: plain, `--no-avx512`, `--dev`, `--min`, a release, JavaScript and Wasm. ARM wasn't run.
+- Each of those formats was rebuilt from its settings, its printed offset read back exactly, and packing what was unpacked gave the same bytes.
+- 560 million values of 63 bits, which is 4.4 GB packed, all agreed with `round` and `get`. `get` also works past index 2^33.
+- About 49,000 timed proposals, in a search that kept changing the data, its order, the margins and the rounding toward whatever was slower. It found nothing slower than 2 s but bug 2. On a million values with a relative margin of at most 0.5, and either no infinity or no more than about an F32's range, it found nothing over 0.2 s.
+- Every value of each of 1,800 small formats got an exact proposal that was no wider. A proposal in a `const`, and 64 in `tasks.map`, matched the ordinary ones.
+- Extreme widths, biases and offsets fail with the right message. A build keeps the three run-time checks, and a caller can't forge a `Format` or a `Packed`. The package's own `stet release` passes.
+
 ## 2027-01-07, of 8d55886
 No wrong pattern, report or proposal was found. One kind of proposal is very slow.
 
