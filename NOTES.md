@@ -1,7 +1,7 @@
 # Notes
 
 ## Open questions about the spec
-- **Should plain zeros also take the sign from -0.0 itself?** The ticket stores "whatever would be stored as minus zero" as all zeros, and has every pattern decode as before. Then the pattern of minus zero would decode to -0.0 and be encoded as another pattern, against SPEC.md and rule 1 below. The ticket doesn't name that rule, so it stands: -0.0 keeps its sign, and every other value loses it as asked. The cost is that data which already holds -0.0, such as an array that was unpacked from bytes without the option, still gets two patterns for zero. To have just one, rule 1 would need an exception for that pattern.
+None.
 
 ## Rules that must always hold
 These hold with an offset or plain zeros too.
@@ -25,8 +25,8 @@ These hold with an offset or plain zeros too.
 - Formats with different offsets are unequal, and one with an offset prints it last. Its smallest value is the offset, and its largest is the finite one farthest from zero, with its sign.
 - Plain zeros are off unless I ask for them, when I define a format or afterward, and asking never fails. A signed format with them is unequal to the one without, and prints ", plain zeros" last. An unsigned format stays as it is, with the option off.
 
-### Storing values values
-- A signed format keeps the sign of -0.0. Without plain zeros, it also keeps the sign of any other value that becomes a zero. An unsigned one with no offset stores -0.0 as 0, and counts that as exact.
+### Storing values
+- A signed format keeps the sign of -0.0, even with plain zeros, as rule 1 needs. Without plain zeros, it also keeps the sign of any other value that becomes a zero. An unsigned one with no offset stores -0.0 as 0, and counts that as exact.
 - With plain zeros, any value but -0.0 that would be stored as minus zero is stored as the pattern of all zeros, with the same outcome. That includes one that overflows in a format whose only finite value is zero. The width, the layout and decoding don't depend on the option.
 - With an offset, each rounding goes by the real value, so `:floor` never goes higher and `:down` is toward zero. A value that's rounded to the offset counts as rounded, and nothing vanishes.
 - A value that's nearer to zero than the offset, or of the other sign, is stored as the offset and has overflowed, in every rounding. That goes for an infinity too.
