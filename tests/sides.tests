@@ -1,0 +1,83 @@
+// Under a rounding that has a direction, a tolerance is only met on that side of each value.
+import anyfloat { Format, Tolerance, e2m1, propose }
+
+fn expect_proposal(
+  values: [F64],
+  tolerance: Tolerance,
+  rounding: Round,
+  name: Str,
+  stored: [F64],
+  may_use_offset: Bool = false,
+) {
+  format = propose(values, tolerance, rounding, may_use_offset)
+  expect "{format}" == name
+  expect format.pack(values, rounding).0.unpack() == stored
+}
+
+test "a proposal under the ceiling gives upper bounds" {
+  values = List.filled_by(1000, i => F64(i) / 1000.0)
+  format = propose(values, Tolerance { absolute: 0.02 }, :ceiling)
+  stored = format.pack(values, :ceiling).0.unpack()
+  for i, value in values { expect stored[i] >= value }
+  expect stored[999] == 1.0
+  expect "{format}" == "unsigned e1m6, bias 1, NaN only, subnormals"
+}
+
+test "a small negative value needs a sign under the floor, but not where 0 is on its side" {
+  (values, tolerance) = ([-0.04, 0.5, 3.0], Tolerance { absolute: 0.05 })
+  signed = "signed e3m1, bias 4, IEEE specials, subnormals"
+  expect_proposal(values, tolerance, :floor, signed, [-0.0625, 0.5, 3.0])
+
+  rounding = each(Round.ceiling, Round.down)
+  unsigned = "unsigned e1m2, bias 0, NaN only, subnormals"
+  expect_proposal(values, tolerance, rounding, unsigned, [0.0, 0.5, 3.0])
+  expect propose(values, tolerance, rounding).pack(values, rounding).1.overflowed == 1
+}
+
+test "a proposal only holds a value at its largest if that's on the rounding's side" {
+  (values, tolerance) = ([1.0, 9.0, 15.1], Tolerance { absolute: 0.2 })
+  wide = "unsigned e1m5, bias -2, NaN only, subnormals"
+  expect_proposal(values, tolerance, :up, wide, [1.0, 9.0, 15.25])
+
+  rounding = each(Round.half_even, Round.floor, Round.down)
+  narrow = "unsigned e1m3, bias -2, finite only, subnormals"
+  expect_proposal(values, tolerance, rounding, narrow, [1.0, 9.0, 15.0])
+}
+
+test "a wide margin doesn't let the ceiling store everything as 0" {
+  name = "unsigned e2m1, bias -1, NaN only, subnormals"
+  expect_proposal([1.0, 9.0, 15.1], Tolerance { relative: 1.0 }, :ceiling, name, [2.0, 12.0, 16.0])
+}
+
+test "a proposal with an offset stays on the rounding's side" {
+  expect_proposal(
+    [1000.0, 1001.0, 1003.2],
+    Tolerance { absolute: 0.9 },
+    :ceiling,
+    "unsigned e2m0, bias 1, finite only, subnormals, offset 1000",
+    [1000.0, 1001.0, 1004.0],
+    may_use_offset: true,
+  )
+}
+
+test "an overflow within the margins only meets the tolerance on the rounding's side" {
+  (rounding, tolerance) = (each(Round.all), Tolerance { absolute: 0.5 })
+  expect e2m1.meets([6.1], tolerance, rounding) == (rounding is not :up | :ceiling)
+  expect e2m1.meets([-6.1], tolerance, rounding) == (rounding is not :up | :floor)
+  expect e2m1.round(6.1, rounding) == 6.0 and e2m1.round(-6.1, rounding) == -6.0
+
+  from_1000 = Format(2, 2, is_signed: false, offset: 1000.0)
+  expect from_1000.meets([999.9], tolerance, rounding) == (rounding is not :down | :floor)
+}
+
+test "down never crosses 0, and up takes any side for a zero" {
+  (rounding, tolerance) = (each(Round.all), Tolerance { absolute: 10.0 })
+  above = Format(2, 2, is_signed: false, offset: 1.0)
+  below = Format(2, 2, is_signed: false, offset: -1.0)
+  expect above.meets([-2.0], tolerance, rounding) == (rounding is not :up | :down | :floor)
+  expect below.meets([2.0], tolerance, rounding) == (rounding is not :up | :down | :ceiling)
+
+  zero = each(0.0, -0.0)
+  expect above.meets([zero], tolerance, rounding) == (rounding is not :down | :floor)
+  expect below.meets([zero], tolerance, rounding) == (rounding is not :down | :ceiling)
+}
