@@ -205,6 +205,32 @@ pub proof fn proposal_survives_packing(
   unpacking_gives_rounded_values(format, values, rounding, index)
 }
 
+// Whatever the margins, and even where it overflows, a proposal gives the bounds that its rounding
+// was chosen for.
+pub proof fn proposal_gives_bounds(
+  values: [F64],
+  tolerance: Tolerance,
+  rounding: Round,
+  may_use_offset: Bool,
+  index: Int,
+) {
+  spec format = propose(values, tolerance, rounding, may_use_offset)
+  spec (value, stored) = (values[index], format.pack(values, rounding).0.unpack()[index])
+  spec has_crossed_zero = value < 0.0 < stored or stored < 0.0 < value
+
+  require 0 <= index < values.size, not values[index].is_nan()
+
+  claim match rounding {
+    :floor => stored <= value
+    :ceiling => stored >= value
+    :down => stored.abs() <= value.abs() and not has_crossed_zero
+    :up => stored.abs() >= value.abs() and not has_crossed_zero
+    :half_even | :half_up | :half_down => true
+  }
+
+  unpacking_gives_rounded_values(format, values, rounding, index)
+}
+
 // A caller who doesn't ask for an offset never gets one. For one who does, the proposal only
 // changes if that saves a bit.
 pub proof fn offsets_are_only_used_to_save_bits(

@@ -1,5 +1,7 @@
 // Under a rounding that has a direction, a tolerance is only met on that side of each value.
 import anyfloat { Format, Tolerance, e2m1, propose }
+import sim
+import ./model
 
 fn expect_proposal(
   values: [F64],
@@ -80,4 +82,21 @@ test "down never crosses 0, and up takes any side for a zero" {
   zero = each(0.0, -0.0)
   expect above.meets([zero], tolerance, rounding) == (rounding is not :down | :floor)
   expect below.meets([zero], tolerance, rounding) == (rounding is not :down | :ceiling)
+}
+
+test "any format meets a tolerance just when a value is within it and on the rounding's side" (
+  rounding: Round,
+  _seed: u64,
+) {
+  format = sim.one_of([model.any_format(), model.any_format_with_offset()])
+  tolerance = Tolerance {
+    relative: sim.one_of([0.0, 0.01, 1.0, 3.0]),
+    absolute: sim.one_of([0.0, format.largest().abs(), F64.infinity()]),
+  }
+
+  for x in List.filled_by(8, _ => model.any_value(format)) + [0.0, -0.0] {
+    stored = format.round(x, rounding)
+    expect format.meets([x], tolerance, rounding)
+      == (tolerance.allows(x, stored) and model.is_on_side(x, stored, rounding))
+  }
 }
