@@ -11,7 +11,7 @@ These hold with an offset or plain zeros too.
 3. Rounding is exact: I get the very value that my rounding mode calls for.
 4. What I unpack is what I packed, rounded, and it takes no more bits than the format's width for each value.
 5. The report counts every value that changed, once, and no others.
-6. A proposed format meets the tolerance on every value that I supplied.
+6. A proposed format meets the tolerance on every value that I supplied. So under floor, ceiling, down or up, it never stores one on the wrong side.
 7. No narrower supported format does. For a proposal, the supported formats are its candidates, as given below.
 8. With plain zeros, every value that vanishes is stored as the pattern of all zeros.
 9. Plain zeros change nothing about a stored value but the sign of a zero. A format meets a tolerance with them just when it does without them.
@@ -38,10 +38,11 @@ These hold with an offset or plain zeros too.
 
 ### Proposals
 - A tolerance compares the original value with the one that comes back, and is worked out in F64. That differs from exact arithmetic by more than a last digit only where `relative * |x|` is below 1e-308: with `relative: 0.001`, 2.97e-321 may be stored as 2.964e-321, which is 0.17% off.
-- A proposal may overflow within its tolerance, as when 15.1 is held at a largest value of 15. So its report can count overflows, which include any small negative value that an unsigned format stores as 0.
+- Under a rounding that has a direction, a format only meets a tolerance if each finite value also comes back on that side: no higher under floor, no lower under ceiling, from zero to the value under down, and at the value or beyond it under up, where any side will do for a zero. `Tolerance.allows` takes no rounding, and only looks at the margins.
+- A proposal may overflow within its margins, on the rounding's side or under a half rounding, as when 15.1 is held at a largest value of 15. So its report can count overflows, which include any small negative value that an unsigned format stores as 0.
 - The candidates are the formats with no offset. If the caller allows an offset, and the finite values are all above zero or all below it, each unsigned format is also a candidate with one offset: the finite value nearest to zero, rounded toward zero to a whole number of its units. An offset that's 0 or refused adds no candidate, and no others are searched.
 - Of the candidates that are equally narrow, a proposal has no offset if it can, and then the fewest exponent bits. Next it prefers `:ieee` to `:nan_only` to `:finite`, then subnormals, then a sign, then the bias nearest to the standard one, and then the lower bias.
-- A proposal with no offset has a sign just when some negative value can't be stored as 0 within the tolerance. Otherwise dropping the sign saves a bit, so the preference for a sign never decides.
+- A proposal with no offset has a sign just when some negative value can't be stored as 0 within the tolerance, and under floor or up none can. Otherwise dropping the sign saves a bit, so the preference for a sign never decides.
 - A proposal never has plain zeros, and nor does a ready-made format.
 - A proposal for no values, or only zeros, is 1 bit wide.
 - With an offset, proposing, packing and unpacking ten million values each take under a second.

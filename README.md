@@ -61,7 +61,20 @@ demo/main.stet is a longer example.
 - `vanished`: it was rounded to 0.
 - `rounded`: it was rounded to something else.
 
-**A tolerance** has an `absolute` margin and a `relative` one, which are 0 if left out. A finite `x` may be stored as a finite `y` if `|y - x| <= absolute` or `|y - x| <= relative * |x|`, worked out in F64. An infinity or a NaN has to stay what it is. A proposal fits just the data that it was given, and may have no room for anything larger. It may even overflow within the tolerance, as when 15.1 is held at a largest value of 15, so its report can count overflows.
+**A tolerance** has an `absolute` margin and a `relative` one, which are 0 if left out. A finite `x` may be stored as a finite `y` if `|y - x| <= absolute` or `|y - x| <= relative * |x|`, worked out in F64. An infinity or a NaN has to stay what it is.
+
+Under a rounding that has a direction, `y` also has to be **on the rounding's side** of `x`, so a proposal gives safe bounds:
+
+| Rounding | `y` has to be |
+|-|-|
+| `:floor` | no higher than `x` |
+| `:ceiling` | no lower than `x` |
+| `:down` | from zero to `x`, both included |
+| `:up` | at `x`, or beyond it going away from zero. Any side will do for a zero. |
+
+So under `:floor` or `:up`, a value below zero needs a sign or an offset.
+
+A proposal fits just the data that it was given, and may have no room for anything larger. It may even overflow within the margins, on the rounding's side or under a `half` rounding, as when 15.1 is held at a largest value of 15. So its report can count overflows.
 
 Values below 1e-308, as in a tail that decays to 0, can force a proposal to have up to 52 fraction bits, since the bias stops at 1023. A relative margin on the very smallest is also coarse, and can allow up to twice the error that you asked for. If such values may be stored as 0, say so with `absolute: 1e-307`.
 
@@ -116,9 +129,10 @@ These hold for every supported format, with or without an offset or plain zeros,
 - Plain zeros change no other value's pattern, and no outcome, width or decoding. A format meets a tolerance with them just when it does without.
 - A NaN is stored with no sign, as the quiet NaN of an `:ieee` format or the one NaN of a `:nan_only` one.
 - `pack` puts each value's pattern where the layout says, in the fewest bytes that have room, and the padding is zero. Unpacking gives the rounded values. The report's counts are right, and a number is called exact just when it comes back equal.
-- A proposed format meets the tolerance on every supplied value, and no narrower candidate does. The candidates are all of the formats with no offset and, if you allow one, those that Offsets describes. Packing those values in it succeeds, and each comes back within the tolerance.
+- A proposed format meets the tolerance on every supplied value, and no narrower candidate does. The candidates are all of the formats with no offset and, if you allow one, those that Offsets describes. Packing those values in it succeeds, and each comes back within the margins. Under `:floor`, `:ceiling`, `:down` or `:up`, none comes back on the wrong side.
+- `meets` is true just when each value would come back within the margins and on the rounding's side.
 - If several candidates are equally narrow, the proposal is the first in the order of preference that NOTES.md gives under Proposals.
-- If you don't allow an offset, a proposal has a sign just when some negative value can't be stored as 0 within the tolerance. A proposal for no values, or only zeros, is one bit wide.
+- If you don't allow an offset, a proposal has a sign just when some negative value can't be stored as 0 within the tolerance, and under `:floor` or `:up` none can. A proposal for no values, or only zeros, is one bit wide.
 - A proposal has no offset unless you allow one. Allowing one changes the proposal only if that makes it narrower. It never has plain zeros.
 - `Format` keeps the widths and options that it's given, except that an unsigned format never has plain zeros. `with_plain_zeros` turns them on in a signed format, and changes nothing else. Options that are left out are as in the table above, and a rounding that's left out is `:half_even`.
 - `Format`, `encode`, `round`, `pack` and `Packed` fail just when this page says. `NanAt` names the first NaN, `WrongSize` has both sizes, and `Unsupported` names a width that's out of range, or else the bias, or else the offset.

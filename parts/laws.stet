@@ -245,9 +245,9 @@ pub proof fn offsets_are_only_used_to_save_bits(
   claim allowed == without or allowed.offset() != 0.0 and allowed.width() < without.width()
 }
 
-// Whether a value is negative, and too far from 0 to be stored as that.
-pub spec fn needs_sign(value: F64, tolerance: Tolerance) -> Bool {
-  value < 0.0 and not tolerance.allows(value, 0.0)
+// Whether a value is negative, and 0 is too far from it or on the wrong side.
+pub spec fn needs_sign(value: F64, tolerance: Tolerance, rounding: Round) -> Bool {
+  value < 0.0 and (rounding is :floor | :up or not tolerance.allows(value, 0.0))
 }
 
 // The narrowest formats with no offset that meet a tolerance agree on the sign, so preferring one
@@ -260,13 +260,13 @@ pub proof fn narrowest_is_signed_only_if_needed(
 ) {
   require format.offset() == 0.0, format.meets(values, tolerance, rounding)
   require format.width() == propose(values, tolerance, rounding).width()
-  claim format.is_signed == any value in values { needs_sign(value, tolerance) }
+  claim format.is_signed == any value in values { needs_sign(value, tolerance, rounding) }
 
   // If no value needs the sign, this would do as well, and is a bit narrower.
   unsigned = Format { ..format, is_signed: false, has_plain_zeros: false }
   prove every value in values {
     if format.keeps(value, tolerance, rounding) {
-      unsigned.keeps(value, tolerance, rounding) == not needs_sign(value, tolerance)
+      unsigned.keeps(value, tolerance, rounding) == not needs_sign(value, tolerance, rounding)
     }
   } by {
     dropping_the_sign(format, value, tolerance, rounding)

@@ -224,3 +224,14 @@ pub spec fn Format.encodes_as(
     unsigned == @finite_count() - 1 and outcome == :overflowed
   }
 }
+
+// Whether a finite value came back on the side that the rounding goes to. A half rounding has none.
+pub spec fn is_on_side(value: F64, stored: F64, rounding: Round) -> Bool {
+  not value.is_finite() or match rounding {
+    :floor => stored <= value
+    :ceiling => stored >= value
+    :down => 0.0 <= stored <= value or value <= stored <= 0.0
+    :up => value == 0.0 or 0.0 < value <= stored or stored <= value < 0.0
+    :half_even | :half_up | :half_down => true
+  }
+}

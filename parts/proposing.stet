@@ -16,6 +16,7 @@ pub type Margin = F64 where it >= 0.0
 pub data Tolerance { relative: Margin = 0.0, absolute: Margin = 0.0 }
 
 // Whatever the margins, an infinity or a NaN has to stay what it is, and so does a finite number.
+// This only looks at the margins, and `meets` also looks at the rounding's side.
 pub inline fn Tolerance.allows(self, original: F64, stored: F64) -> Bool {
   spec miss = (stored - original).abs()
 
@@ -32,7 +33,18 @@ pub inline fn Tolerance.allows(self, original: F64, stored: F64) -> Bool {
   error <= @absolute or error <= @relative * original.abs()
 }
 
-// Returns whether the format would store every one of the values within the tolerance.
+inline fn is_wrong_side(original: F64, stored: F64, rounding: Round) -> Bool {
+  (is_higher, is_lower) = (stored > original, stored < original)
+  is_nearer = ((original > 0.0) & is_lower) | ((original < 0.0) & is_higher)
+  is_outside = (is_higher & (stored > 0.0)) | (is_lower & (stored < 0.0))
+  ((rounding is :floor) & is_higher)
+    | ((rounding is :ceiling) & is_lower)
+    | ((rounding is :down) & is_outside)
+    | ((rounding is :up) & is_nearer)
+}
+
+// Returns whether the format would store every one of the values within the tolerance's margins,
+// and on the rounding's side if it has one.
 pub fn Format.meets(
   self,
   values: [F64],
@@ -40,7 +52,9 @@ pub fn Format.meets(
   rounding: Round = :half_even,
 ) -> Bool {
   claim result == every value in values {
-    (@has_nan() or not value.is_nan()) and tolerance.allows(value, @round(value, rounding))
+    (@has_nan() or not value.is_nan())
+      and tolerance.allows(value, @round(value, rounding))
+      and is_on_side(value, @round(value, rounding), rounding)
   }
 
   claim result == every value in values { @keeps(value, tolerance, rounding) }
@@ -73,7 +87,10 @@ simd fn Format.first_miss(self, values: [F64], tolerance: Tolerance, rounding: R
 // A tolerance can't tell the two zeros apart, so this spends no time on plain zeros.
 inline fn Format.keeps(self, value: F64, tolerance: Tolerance, rounding: Round) -> Bool {
   format = @without_plain_zeros()
-  @can_hold(value) and tolerance.allows(value, format.load(format.store(value, rounding).code))
+  stored = format.load(format.store(value, rounding).code)
+  @can_hold(value)
+    and tolerance.allows(value, stored)
+    and not is_wrong_side(value, stored, rounding)
 }
 
 // Returns a format that meets the tolerance, and is as narrow as any candidate that does. Of those,

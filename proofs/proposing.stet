@@ -136,7 +136,7 @@ proof fn dropping_the_sign(format: Format, value: F64, tolerance: Tolerance, rou
   require not format.has_offset()
 
   claim if format.keeps(value, tolerance, rounding) {
-    unsigned.keeps(value, tolerance, rounding) == not needs_sign(value, tolerance)
+    unsigned.keeps(value, tolerance, rounding) == not needs_sign(value, tolerance, rounding)
   }
 
   (code, unsigned_code) = (format.store(value, rounding).code, unsigned.store(value, rounding).code)

@@ -119,6 +119,16 @@ fn check_packing(format: Format, values: [F64], rounding: Round) -> Report {
   report
 }
 
+fn is_on_side(value: F64, stored: F64, rounding: Round) -> Bool {
+  match rounding {
+    :floor => stored <= value
+    :ceiling => stored >= value
+    :down => min(value, 0.0) <= stored <= max(value, 0.0)
+    :up => value == 0.0 or if value > 0.0 { stored >= value } else { stored <= value }
+    :half_even | :half_up | :half_down => true
+  }
+}
+
 // Puts each value among copies of the offset, which the format keeps, so that it alone decides.
 // They take turns in each lane.
 fn check_meeting(format: Format, values: [F64], tolerance: Tolerance, rounding: Round) {
@@ -127,6 +137,7 @@ fn check_meeting(format: Format, values: [F64], tolerance: Tolerance, rounding: 
     among_kept[i % among_kept.size] = value
     is_kept = (format.has_nan() or not value.is_nan())
       and tolerance.allows(value, format.round(value, rounding))
+      and (value.is_nan() or is_on_side(value, format.round(value, rounding), rounding))
     demand(format.meets(among_kept, tolerance, rounding) == is_kept, "meets is wrong about {value}")
   }
 }

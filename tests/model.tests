@@ -117,7 +117,7 @@ fn encode_with_sign(format: Format, x: F64, rounding: Round) -> Encoded {
   }
 }
 
-// Returns whether a finite value came back on the rounding's side.
+// Returns whether a number came back on the rounding's side.
 pub fn is_on_side(x: F64, stored: F64, rounding: Round) -> Bool {
   match rounding {
     :floor => stored <= x

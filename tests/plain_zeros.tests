@@ -123,6 +123,8 @@ test "they change no report, and no tolerance that's met" (rounding: Round, marg
   tolerance = Tolerance { relative: F64(margin % 4) / 2.0 }
   for x in values {
     expect plain.meets([x], tolerance, rounding) == format.meets([x], tolerance, rounding)
-    expect plain.meets([x], tolerance, rounding) == tolerance.allows(x, plain.round(x, rounding))
+    stored = plain.round(x, rounding)
+    expect plain.meets([x], tolerance, rounding)
+      == (tolerance.allows(x, stored) and model.is_on_side(x, stored, rounding))
   }
 }
