@@ -45,4 +45,5 @@ These hold with an offset or plain zeros too.
 - A proposal with no offset has a sign just when some negative value can't be stored as 0 within the tolerance, and under floor or up none can. Otherwise dropping the sign saves a bit, so the preference for a sign never decides.
 - A proposal never has plain zeros, and nor does a ready-made format.
 - A proposal for no values, or only zeros, is 1 bit wide.
+- In a native build, a proposal for data that reaches the ends of an F64's range takes under a second, or under three for ten million values, whatever its order, margins and rounding.
 - With an offset, proposing, packing and unpacking ten million values each take under a second.

@@ -118,6 +118,8 @@ The other values, the outcomes, the report, the width and the layout don't chang
 ## Speed
 On one core of a Xeon with AVX-512, packing takes about 5 ns a value and unpacking about 3, where copying the array takes 2. A proposal for ten million values takes about 0.1 s, and one for just a few can take 30 ms if it needs many fraction bits. Without AVX-512, packing and unpacking are somewhat slower, and a proposal takes three or four times as long. With an offset, packing and unpacking take about twice as long, and a proposal for ten million values takes 0.1 to 0.2 s. Without AVX-512, each of the three takes three or four times as long as that. Packing takes about as long with plain zeros as without. To time it yourself, run `stet build bench/main.stet -o tmp/bench && tmp/bench`.
 
+Wide margins, huge values and specials don't slow a proposal down, in any order or rounding. What does is arithmetic below 1e-308, which processors are slow at: ten million such values take 0.2 s, or 0.8 s without AVX-512, and a relative margin that small can make a proposal for a few take 0.15 s. The data may also be read more than once, and no bound on that is proved, but a search for slow inputs found none over 0.1 s for a million values. All of these times are for a native build.
+
 ## What's proved
 These hold for every supported format, with or without an offset or plain zeros, and for every rounding mode and input. parts/meaning.stet defines a pattern's value and each rounding in exact arithmetic, and parts/laws.stet has the rules that span several calls.
 
@@ -136,7 +138,7 @@ These hold for every supported format, with or without an offset or plain zeros,
 - A proposal has no offset unless you allow one. Allowing one changes the proposal only if that makes it narrower. It never has plain zeros.
 - `Format` keeps the widths and options that it's given, except that an unsigned format never has plain zeros. `with_plain_zeros` turns them on in a signed format, and changes nothing else. Options that are left out are as in the table above, and a rounding that's left out is `:half_even`.
 - `Format`, `encode`, `round`, `pack` and `Packed` fail just when this page says. `NanAt` names the first NaN, `WrongSize` has both sizes, and `Unsupported` names a width that's out of range, or else the bias, or else the offset.
-- `pack`, `unpack` and `propose` always finish. How soon isn't proved: `propose` can take over a minute with a relative margin of 1 or more, on huge values and an infinity (see REVIEWS.md).
+- `pack`, `unpack` and `propose` always finish. How soon isn't proved.
 - Nothing panics, short of running out of memory or breaking one of the three checks in the next section.
 
 The proofs stop at the source code. They rely on the claims of Stet's own libraries, and don't cover the machine code that it's built into.
@@ -150,5 +152,6 @@ That a pattern given to `decode` fits the width, that a count is from 0 to 2^56,
 - That the ready-made formats are the standard ones. The 16-, 32- and 64-bit ones are compared with the standard library and the processor.
 - That a margin is 0 if it's left out.
 - That with no offset, two biases never tie for the nearest, because those that work are consecutive. The search doesn't rely on it.
+- That a proposal takes under a second, or under three for ten million values, on data that reaches the ends of an F64's range.
 - The wording of the messages, and how a format and a report print.
 - That the built vector loops agree with the code for one value. The scripts in test/ try NaNs, infinities, ties and values that are out of range, on over 300 formats with no offset, over 300 with one and over 150 with plain zeros, in every rounding. They run without AVX-512, and also with it if the machine has it.

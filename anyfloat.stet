@@ -6,6 +6,7 @@ pub module
 // Every index, shift and sum in the package has to be proved safe, so no data can crash it.
 must not panic
 
-part parts/format, parts/decoding, parts/encoding, parts/offsets, parts/packing, parts/proposing
+part parts/format, parts/decoding, parts/encoding, parts/offsets, parts/packing
+part parts/surveying, parts/proposing
 part parts/meaning, parts/laws
 part proofs/decoding, proofs/encoding, proofs/offsets, proofs/order, proofs/proposing

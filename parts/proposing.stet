@@ -1,8 +1,8 @@
 // Finds the narrowest format that meets a tolerance on some data.
 //
 // It tries the formats in order of width. There are millions, so it skips the biases whose range
-// misses the largest or the smallest value. It also remembers each value that has ruled a format
-// out, and only reads all of the data for a format that none of those rules out.
+// misses a special, the highest or lowest value, or the smallest. It also remembers each value that
+// has ruled a format out, and only reads all of the data for a format that none of those rules out.
 //
 // A bias leaves just one offset to try, and there are only 53 biases for which that isn't 0 or too
 // many units.
@@ -86,11 +86,20 @@ simd fn Format.first_miss(self, values: [F64], tolerance: Tolerance, rounding: R
 
 // A tolerance can't tell the two zeros apart, so this spends no time on plain zeros.
 inline fn Format.keeps(self, value: F64, tolerance: Tolerance, rounding: Round) -> Bool {
+  spec back = @without_plain_zeros().load(@without_plain_zeros().store(value, rounding).code)
+
+  claim result
+    == (@can_hold(value) and tolerance.allows(value, back) and is_on_side(value, back, rounding))
+
   format = @without_plain_zeros()
-  stored = format.load(format.store(value, rounding).code)
+  encoded = format.store(value, rounding)
+  stored = format.load(encoded.code)
+
+  // Only an overflow can end up on the wrong side, so most values are spared that test.
+  proof only_overflows_go_astray(format, value, rounding)
   @can_hold(value)
     and tolerance.allows(value, stored)
-    and not is_wrong_side(value, stored, rounding)
+    and not (encoded.has_overflowed and is_wrong_side(value, stored, rounding))
 }
 
 // Returns a format that meets the tolerance, and is as narrow as any candidate that does. Of those,
@@ -124,7 +133,7 @@ pub fn propose(
   }
 
   demand = Demand(values, tolerance, rounding, may_use_offset)
-  var hard = HardValues {}
+  var hard = HardValues { values: demand.extremes }
   for width in 1..64 {
     invariant hard.are_in(demand)
     invariant every other: Format {
@@ -159,17 +168,17 @@ pub spec fn Format.starts_at_nearest(self, values: [F64]) -> Bool {
     }
 }
 
-// `largest` and `smallest` are the extremes, by size, of the finite values that can't be stored
-// as 0. `start` is what an offset is rounded from, if there may be one.
+// `extremes` and `smallest` are a Survey's. `start` is what an offset is rounded from, if there may
+// be one.
 type Demand {
   values: [F64],
   tolerance: Tolerance,
   rounding: Round,
-  largest: F64?,
-  smallest: F64?,
+  extremes: List<F64>,
+  smallest: F64,
   start: F64?,
 }
-  claim is_extreme(@largest, @values, @tolerance) and is_extreme(@smallest, @values, @tolerance)
+  claim are_among(@extremes, @values) and is_lasting_size(@smallest, @values, @tolerance, @rounding)
   claim if @start is some(start) { start.is_finite() }
 
 spec fn Demand.is_met_by(self, format: Format) -> Bool {
@@ -178,13 +187,6 @@ spec fn Demand.is_met_by(self, format: Format) -> Bool {
 
 spec fn Demand.admits(self, format: Format) -> Bool {
   format.offset_units == 0 or @start is some(start) and format.starts_near(start)
-}
-
-spec fn is_extreme(extreme: F64?, values: [F64], tolerance: Tolerance) -> Bool {
-  value = extreme else return true
-  value.is_finite()
-    and not tolerance.allows(value, 0.0)
-    and any other in values { identical(other, value) }
 }
 
 fn Demand.new(
@@ -200,14 +202,8 @@ fn Demand.new(
     result.admits(format) == format.is_candidate(values, may_use_offset)
   }
 
-  var largest: F64? = none, smallest: F64? = none
-  for value in values {
-    if not value.is_finite() or tolerance.allows(value, 0.0) { continue }
-    if largest is not some(best) or value.abs() > best.abs() { largest = value }
-    if smallest is not some(best) or value.abs() < best.abs() { smallest = value }
-  }
-
-  start = if may_use_offset { nearest_to_zero(values) } else { none }
+  survey = Survey(values, tolerance, rounding)
+  start = if may_use_offset { survey.nearest_to_zero() } else { none }
   proof {
     if may_use_offset {
       prove every format: Format {
@@ -220,46 +216,18 @@ fn Demand.new(
     }
   }
 
-  Demand { values, tolerance, rounding, largest, smallest, start }
-}
-
-spec fn is_nearest_to_zero(nearest: F64?, values: [F64]) -> Bool {
-  if nearest is some(start) {
-    start.is_finite()
-      and start != 0.0
-      and (any value in values { identical(value, start) })
-      and every value in values {
-        not value.is_finite() or if start > 0.0 { value >= start } else { value <= start }
-      }
-  } else {
-    (every value in values { not value.is_finite() })
-      or (any value in values { value.is_finite() and value <= 0.0 })
-        and any value in values { value.is_finite() and value >= 0.0 }
+  Demand {
+    values,
+    tolerance,
+    rounding,
+    extremes: survey.extremes(),
+    smallest: survey.smallest,
+    start,
   }
 }
 
-// Returns the finite value that's nearest to 0, if they're all above 0 or all below it.
-fn nearest_to_zero(values: [F64]) -> F64? {
-  claim is_nearest_to_zero(result, values)
-
-  var low = F64.infinity(), high = -F64.infinity()
-  for done, value in values {
-    invariant every seen in values[..done] { not seen.is_finite() or low <= seen <= high }
-    invariant low == F64.infinity() and high == -F64.infinity()
-      or low.is_finite()
-        and high.is_finite()
-        and (any seen in values { identical(seen, low) })
-        and any seen in values { identical(seen, high) }
-
-    if not value.is_finite() { continue }
-    if value < low { low = value }
-    if value > high { high = value }
-  }
-
-  if low > high { none } else if low > 0.0 { low } else if high < 0.0 { high } else { none }
-}
-
-// Returns whether the format's range ends too far below a value. A higher bias only lowers it.
+// Returns whether the format fails on a value that's outside its range, which a higher bias only
+// shrinks. No margin is wide enough for a special that it lacks, or an overflow to infinity.
 fn Demand.ends_too_low(self, format: Format) -> Bool {
   proved require not format.has_offset()
   claim if result {
@@ -268,10 +236,15 @@ fn Demand.ends_too_low(self, format: Format) -> Bool {
     }
   }
 
-  value = @largest else return false
-  limit = format.largest()
-  proof higher_biases_miss_too(format, value, @tolerance, @rounding)
-  limit < value.abs() and not @tolerance.allows(value, with_sign_of(value, limit))
+  high = format.largest()
+  low = if format.is_signed { -high } else { 0.0 }
+  for value in @extremes {
+    if low <= value <= high or format.keeps(value, @tolerance, @rounding) { continue }
+    proof higher_biases_miss_too(format, value, @tolerance, @rounding)
+    return true
+  }
+
+  false
 }
 
 // Returns whether the format's range starts too far above a value. A lower bias only raises it.
@@ -283,14 +256,12 @@ fn Demand.starts_too_high(self, format: Format) -> Bool {
     }
   }
 
-  value = @smallest else return false
   limit = format.smallest() else return false
-  proof lower_biases_miss_too(format, limit, value, @tolerance, @rounding)
-  limit > value.abs() and not @tolerance.allows(value, with_sign_of(value, limit))
-}
+  proof lower_biases_miss_too(self, format, limit)
 
-fn with_sign_of(value: F64, size: F64) -> F64 {
-  if value < 0.0 { -size } else { size }
+  // The smallest value may have either sign.
+  limit > @smallest
+    and not (@tolerance.allows(@smallest, limit) or @tolerance.allows(-@smallest, -limit))
 }
 
 // A format, apart from its bias, the offset that goes with that, and plain zeros.
@@ -501,12 +472,6 @@ inline fn try_bias(shape: Shape, bias: Bias, demand: Demand, edit hard: HardValu
       offset_is_finite(other)
       offset_is_finite(format)
     }
-
-    // Without this, data that rises would be read again for each range that ends too soon.
-    if demand.largest is some(value)
-        and not format.keeps(value, demand.tolerance, demand.rounding) {
-      return none
-    }
   }
 
   if hard.passes(format, demand) { format } else { none }
@@ -563,11 +528,12 @@ fn possible_biases(shape: Shape, demand: Demand) -> (Int, Int) {
   (low, end)
 }
 
-// The positions of the values that have ruled out a format, in the order that they were found.
-type HardValues { indexes: List<Size> = [] }
+// The values that are likely to rule out a format: the extremes, and then each one that has, in the
+// order that they were found. `last_at` is the position of the latest.
+type HardValues { values: List<F64>, last_at: Size = 0 }
 
 spec fn HardValues.are_in(self, demand: Demand) -> Bool {
-  every index in @indexes { index < demand.values.size }
+  @last_at <= demand.values.size and are_among(@values, demand.values)
 }
 
 // Returns whether the format meets the demand, and remembers a value that shows it doesn't.
@@ -576,18 +542,17 @@ inline fn HardValues.passes(edit self, format: Format, demand: Demand) -> Bool {
   claim @are_in(demand) and result == demand.is_met_by(format)
 
   Demand { values, tolerance, rounding, .. } = demand
-  for index in reverse @indexes {
-    if not format.keeps(values[index], tolerance, rounding) { return false }
+  for value in reverse @values {
+    if not format.keeps(value, tolerance, rounding) { return false }
   }
 
   // Hard values often lie together, so this carries on from the last one, and then wraps around.
-  start = @indexes.last() else 0
-  if format.first_miss(values[start..], tolerance, rounding) is some(offset) {
-    @indexes.push(start + offset)
-    return false
+  @last_at = if format.first_miss(values[@last_at..], tolerance, rounding) is some(offset) {
+    @last_at + offset
+  } else {
+    format.first_miss(values[..@last_at], tolerance, rounding) else return true
   }
 
-  index = format.first_miss(values[..start], tolerance, rounding) else return true
-  @indexes.push(index)
+  @values.push(values[@last_at])
   false
 }

@@ -36,54 +36,146 @@ proof fn stored_size_is_in_range(format: Format, code: u64) {
   code_size_rises(format, format.without_sign(code), 1)
 }
 
-proof fn higher_biases_miss_too(format: Format, value: F64, tolerance: Tolerance, rounding: Round) {
-  spec limit = format.largest()
+// With a wider range, a value that's still beyond it gets no farther off, and doesn't become
+// infinite.
+proof fn wider_range_keeps(
+  format: Format,
+  other: Format,
+  value: F64,
+  tolerance: Tolerance,
+  rounding: Round,
+) {
+  require not format.has_offset(), other.shape() == format.shape(), other.bias >= format.bias
+  require not format.has_plain_zeros, not other.has_plain_zeros
+  require value.is_finite(), value.abs() > format.largest(), format.is_signed or value > 0.0
+  require other.keeps(value, tolerance, rounding)
+  claim format.keeps(value, tolerance, rounding)
 
-  require value.is_finite(), not format.has_offset()
+  last = format.largest_code()
+  (size, is_negative) = (size_of(value), has_minus(value))
+  (encoded, other_encoded) = (format.store(value, rounding), other.store(value, rounding))
+  (stored, other_stored) = (format.load(encoded.code), other.load(other_encoded.code))
+  (code, other_code) = (format.without_sign(encoded.code), other.without_sign(other_encoded.code))
+  higher_bias_is_smaller(format, other, last)
+  higher_bias_is_smaller(format, other, last + 1)
+  sizes_are_in_order(value, format.largest())
+  prove size > format.code_size(last)
+  prove if format.goes_past(last, size, is_negative, rounding) {
+    other.goes_past(last, size, is_negative, rounding)
+  }
+
+  prove format.rounds_to(size, is_negative, rounding, code, encoded.outcome())
+  prove other.rounds_to(size, is_negative, rounding, other_code, other_encoded.outcome())
+  prove other_code <= last
+  prove code <= last
+  code_size_rises(format, last, code + 1)
+  goes_past_bounds(format, code, size, is_negative, rounding)
+  prove code == last
+  stored_size_is_in_range(other, other_encoded.code)
+  sizes_are_in_order(other_stored, stored)
+  sizes_are_in_order(stored, value)
+  prove 0.0 <= other_stored <= stored < value or value < stored <= other_stored <= 0.0
+  nearer_is_allowed(tolerance, value, stored, other_stored)
+}
+
+proof fn higher_biases_miss_too(format: Format, value: F64, tolerance: Tolerance, rounding: Round) {
+  spec high = format.largest()
+  spec low = if format.is_signed { -high } else { 0.0 }
+
+  require not format.has_offset(), not (low <= value <= high)
 
   claim every other: Format {
     if other.shape() == format.shape()
         and other.bias >= format.bias
-        and limit < value.abs()
         and other.keeps(value, tolerance, rounding) {
-      tolerance.allows(value, with_sign_of(value, limit))
+      format.keeps(value, tolerance, rounding)
     }
   } by {
-    code = other.store(value, rounding).code
-    stored_size_is_in_range(other, code)
-    higher_bias_is_smaller(format, other, other.largest_code())
-    sizes_are_in_order(other.load(code), limit)
-    nearer_is_allowed(tolerance, value, with_sign_of(value, limit), other.load(code))
+    if value.is_finite() and (format.is_signed or value > 0.0) {
+      wider_range_keeps(
+        format.without_plain_zeros(),
+        other.without_plain_zeros(),
+        value,
+        tolerance,
+        rounding,
+      )
+    }
   }
 }
 
-proof fn lower_biases_miss_too(
+// A value that can't be stored as 0, and is below the range, gets no nearer than its first value.
+proof fn lower_bias_is_no_nearer(
   format: Format,
+  other: Format,
   limit: F64,
   value: F64,
   tolerance: Tolerance,
   rounding: Round,
 ) {
   require not format.has_offset(), format.finite_count() > 1, format.stands_for(1, limit)
-  require value.is_finite(), not tolerance.allows(value, 0.0)
+  require other.shape() == format.shape(), other.bias <= format.bias
+  claim if limit > value.abs()
+      and not tolerance.may_vanish(value, rounding)
+      and other.keeps(value, tolerance, rounding) {
+    tolerance.allows(value, if value < 0.0 { -limit } else { limit })
+  }
+
+  if limit > value.abs()
+      and not tolerance.may_vanish(value, rounding)
+      and other.keeps(value, tolerance, rounding) {
+    plain = other.without_plain_zeros()
+    code = plain.store(value, rounding).code
+    stored = plain.load(code)
+    stored_size_is_in_range(plain, code)
+    higher_bias_is_smaller(plain, format, 1)
+    sizes_are_in_order(stored, limit)
+    prove stored != 0.0
+    prove has_minus(stored) == has_minus(value)
+    nearer_is_allowed(tolerance, value, if value < 0.0 { -limit } else { limit }, stored)
+  }
+}
+
+proof fn lower_biases_miss_too(demand: Demand, format: Format, limit: F64) {
+  spec (size, tolerance, rounding) = (demand.smallest, demand.tolerance, demand.rounding)
+
+  require not format.has_offset(), format.finite_count() > 1, format.stands_for(1, limit)
+
   claim every other: Format {
     if other.shape() == format.shape()
         and other.bias <= format.bias
-        and limit > value.abs()
-        and other.keeps(value, tolerance, rounding) {
-      tolerance.allows(value, with_sign_of(value, limit))
+        and limit > size
+        and demand.is_met_by(other) {
+      tolerance.allows(size, limit) or tolerance.allows(-size, -limit)
     }
   } by {
-    code = other.store(value, rounding).code
-    stored = other.load(code)
-    stored_size_is_in_range(other, code)
-    higher_bias_is_smaller(other, format, 1)
-    sizes_are_in_order(stored, limit)
-    if stored <= 0.0 <= value or value <= 0.0 <= stored {
-      // This is no nearer than 0, which isn't allowed.
-      nearer_is_allowed(tolerance, value, 0.0, stored)
-    } else {
-      nearer_is_allowed(tolerance, value, with_sign_of(value, limit), stored)
+    prove every value in demand.values {
+      if value.abs() == size and not tolerance.may_vanish(value, rounding) {
+        tolerance.allows(size, limit) or tolerance.allows(-size, -limit)
+      }
+    } by {
+      lower_bias_is_no_nearer(format, other, limit, value, tolerance, rounding)
+      prove identical(value, if value < 0.0 { -size } else { size })
+    }
+  }
+}
+
+proof fn only_overflows_go_astray(format: Format, value: F64, rounding: Round) {
+  spec encoded = format.store(value, rounding)
+
+  require not format.has_plain_zeros
+
+  claim encoded.has_overflowed or is_on_side(value, format.load(encoded.code), rounding)
+
+  if value.is_finite() and not encoded.has_overflowed {
+    stored = format.load(encoded.code)
+    code = format.without_sign(encoded.code)
+    size = size_of(value) - format.offset_size()
+    zero_has_no_size(format)
+    sizes_are_in_order(value, stored)
+    if not format.is_short_of_range(value) {
+      prove size >= 0
+        and format.rounds_to(size, has_minus(value), rounding, code, encoded.outcome())
+      rounded_size_is_closest(format, size, has_minus(value), rounding, code, 0)
     }
   }
 }
