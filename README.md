@@ -146,12 +146,13 @@ The proofs stop at the source code. They rely on the claims of Stet's own librar
 "Within the tolerance" is proved as it's worked out in F64, and not in exact arithmetic. The two differ by more than a last digit only at the ends of an F64's range. Where the error that you allow is below 1e-308, the real error can be up to twice that. Where it's above the largest F64, any finite value passes.
 
 ## What's checked at run time
-That a pattern given to `decode` fits the width, that a count is from 0 to 2^56, and that a margin isn't negative or NaN. A call that breaks one of these panics. So if one comes from a file or a user, test it first by `format.has_code(code)`, `Size.of(count)` or `anyfloat.Margin.of(margin)`.
+That a pattern given to `decode` fits the width, that a count is from 0 to 2^56, and that a margin isn't negative or NaN. A call that breaks one of these panics. So if one comes from a file or a user, test it first by `format.has_code(code)`, `Size.of(count)` or `anyfloat.Margin.of(margin)`. A program that does can declare `must not panic`, and be released whichever calls it makes.
 
 ## What's only tested
 - That the ready-made formats are the standard ones. The 16-, 32- and 64-bit ones are compared with the standard library and the processor.
 - That a margin is 0 if it's left out.
 - That with no offset, two biases never tie for the nearest, because those that work are consecutive. The search doesn't rely on it.
 - That a proposal takes under a second, or under three for ten million values, on data that reaches the ends of an F64's range.
+- That a program which declares `must not panic` is released. A script releases one that makes every call.
 - The wording of the messages, and how a format and a report print.
 - That the built vector loops agree with the code for one value. The scripts in test/ try NaNs, infinities, ties and values that are out of range, on over 300 formats with no offset, over 300 with one and over 150 with plain zeros, in every rounding. They run without AVX-512, and also with it if the machine has it.

@@ -36,8 +36,10 @@ pub type Writer {
   word: u64 = 0,
   pending: Int where 0 <= it < 8 = 0,
 }
-  claim 8 * @at + @pending == @count * @width and low_bits.is_clean_word(@word, @pending)
-  claim @count <= @capacity and @capacity * @width + 64 <= 8 * @bytes.size
+  where 8 * at + pending == count * width
+    and count <= capacity
+    and capacity * width + 64 <= 8 * bytes.size
+  claim low_bits.is_clean_word(@word, @pending)
 
 pub spec fn Writer.field_at(self, index: Int) -> Int {
   low_bits.written_number(@bytes, @at, @word, index * @width, @width)

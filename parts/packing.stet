@@ -42,7 +42,8 @@ pub spec fn Format.tally(self, values: [F64], rounding: Round, outcome: Outcome)
   values.count(value => @outcome_of(value, rounding) == outcome)
 }
 
-pub spec fn Report.total(self) -> Int { @exact + @rounded + @vanished + @overflowed }
+// This isn't a spec function, since a caller's build needs it to rule out packing's guards.
+pub fn Report.total(self) -> Int { @exact + @rounded + @vanished + @overflowed }
 
 pub spec fn Report.count_of(self, outcome: Outcome) -> Int {
   match outcome {
@@ -108,7 +109,9 @@ pub fn Format.pack(self, values: [F64], rounding: Round = :half_even) -> (Packed
   var writer = fields.Writer(@width(), values.size), report = Report {}
   var codes = [u64(0); block_size]
   while writer.count < values.size {
+    // This rules out a guard, in a caller's build too.
     invariant report.total() == writer.count
+
     invariant every i in 0..writer.count {
       writer.field_at(i) == @store(values[i], rounding).code % pow2(@width())
     }
@@ -136,7 +139,8 @@ simd fn Format.store_block(
   edit report: Report,
 ) {
   require codes.size == values.size
-  proved require report.total() + values.size <= 1 << 56
+  require report.total() + values.size <= 1 << 56
+  claim report.total() == (old report).total() + values.size
 
   // The arms are alike on purpose, as parts/offsets.stet explains. Plain zeros get one likewise.
   simd512.enable()
@@ -157,7 +161,7 @@ inline fn Format.store_each(
   edit report: Report,
 ) {
   require codes.size == values.size
-  proved require report.total() + values.size <= 1 << 56
+  require report.total() + values.size <= 1 << 56
   claim report.total() == (old report).total() + values.size
   claim every i, value in values { codes[i] == @store(value, rounding).code }
   claim every outcome: Outcome {

@@ -133,7 +133,7 @@ pub fn propose(
   }
 
   demand = Demand(values, tolerance, rounding, may_use_offset)
-  var hard = HardValues { values: demand.extremes }
+  var hard = HardValues { values: demand.extremes, all: values }
   for width in 1..64 {
     invariant hard.are_in(demand)
     invariant every other: Format {
@@ -529,11 +529,11 @@ fn possible_biases(shape: Shape, demand: Demand) -> (Int, Int) {
 }
 
 // The values that are likely to rule out a format: the extremes, and then each one that has, in the
-// order that they were found. `last_at` is the position of the latest.
-type HardValues { values: List<F64>, last_at: Size = 0 }
+// order that they were found. `last_at` is the position of the latest in all of the data.
+type HardValues { values: List<F64>, all: [F64], last_at: Size = 0 } where last_at <= all.size
 
 spec fn HardValues.are_in(self, demand: Demand) -> Bool {
-  @last_at <= demand.values.size and are_among(@values, demand.values)
+  identical(@all, demand.values) and are_among(@values, @all)
 }
 
 // Returns whether the format meets the demand, and remembers a value that shows it doesn't.
@@ -541,18 +541,18 @@ inline fn HardValues.passes(edit self, format: Format, demand: Demand) -> Bool {
   proved require @are_in(demand), demand.admits(format)
   claim @are_in(demand) and result == demand.is_met_by(format)
 
-  Demand { values, tolerance, rounding, .. } = demand
+  Demand { tolerance, rounding, .. } = demand
   for value in reverse @values {
     if not format.keeps(value, tolerance, rounding) { return false }
   }
 
   // Hard values often lie together, so this carries on from the last one, and then wraps around.
-  @last_at = if format.first_miss(values[@last_at..], tolerance, rounding) is some(offset) {
+  @last_at = if format.first_miss(@all[@last_at..], tolerance, rounding) is some(offset) {
     @last_at + offset
   } else {
-    format.first_miss(values[..@last_at], tolerance, rounding) else return true
+    format.first_miss(@all[..@last_at], tolerance, rounding) else return true
   }
 
-  @values.push(values[@last_at])
+  @values.push(@all[@last_at])
   false
 }

@@ -5,8 +5,7 @@ set -e
 package=$(pwd)
 folder=$(mktemp -d)
 trap 'rm -r "$folder"' EXIT
-mkdir "$folder/caller"
-cd "$folder/caller"
+cd "$folder"
 stet new . tool empty
 stet add "$package" local/anyfloat
 
@@ -15,7 +14,7 @@ expect_released() {
   printf 'must not panic\nimport local/anyfloat\n\nfn main() { Console.print("{%s}") }\n' "$1" \
     >src/main.stet
   stet release
-  test "$(out/caller)" = "$2"
+  test "$(out/main)" = "$2"
 }
 
 expect_released 'anyfloat.e4m3.pack([1.5]).1' '1 exact, 0 rounded, 0 vanished, 0 overflowed'
@@ -47,7 +46,7 @@ fn store_one(format: Format, rounding: Round) {
 
 fn store_all(format: Format, values: [F64], rounding: Round) {
   (packed, report) = format.pack(values, rounding)
-  Console.print("{report} {packed.unpack()} {packed.get(number(0)) else 0.0}")
+  Console.print("{report} {report.total()} {packed.unpack()} {packed.get(number(0)) else 0.0}")
   count = Size.of(number(1)) else return
   Console.print("{format.packed_size(count)} {Packed(format, count, packed.bytes).unpack()}")
 }
@@ -74,4 +73,4 @@ fn main() {
 }
 END
 stet release
-out/caller 4 3 7
+out/main 4 3 7
