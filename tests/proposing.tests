@@ -19,6 +19,17 @@ test "no margin lets a value become or stop being a special" {
   expect not tolerance.allows(1.0, F64.nan())
 }
 
+test "an error that's too large for an F64 is judged by its real size" {
+  sign = each(1.0, -1.0)
+  format = Format(1, 0, bias: -1000, is_signed: false, offset: sign.ldexp(1023))
+  value = sign * -1e308  // This is off by 1.899 times its size.
+  expect format.round(value) == sign.ldexp(1023)
+  expect not format.meets([value], Tolerance { relative: each(1.7, 1.8, 1.89) })
+  expect format.meets([value], Tolerance { relative: each(1.9, 2.0) })
+  expect not format.meets([value], Tolerance { absolute: F64.max_value() })
+  expect format.meets([value], Tolerance { absolute: infinity })
+}
+
 test "a margin can't be negative or a NaN" {
   expect anyfloat.Margin.of(each(-1e-9, F64.nan())) is none
 }
