@@ -1,4 +1,5 @@
 import anyfloat { Format, Tolerance, propose }
+import sim
 import ./model
 
 const infinity = F64.infinity()
@@ -28,6 +29,28 @@ test "an error that's too large for an F64 is judged by its real size" {
   expect format.meets([value], Tolerance { relative: each(1.9, 2.0) })
   expect not format.meets([value], Tolerance { absolute: F64.max_value() })
   expect format.meets([value], Tolerance { absolute: infinity })
+}
+
+// Draws a finite value of either sign, and often one near the top of an F64's range.
+fn any_number() -> F64 {
+  anywhere = F64.from_bits(model.any_code(anyfloat.binary64))
+  huge = F64.max_value() * (F64(Sim.below(1001)) / 1000.0)
+  sim.one_of([anywhere, huge, huge]) * sim.one_of([1.0, -1.0])
+}
+
+test "a relative margin agrees with exact arithmetic, to within a last digit" (_seed: u64) {
+  for _ in 0..20 {
+    (x, stored) = (any_number(), any_number())
+    near_edge = (stored / x - 1.0).abs() * (1.0 + (sim.one_of([1.0, -1.0])).ldexp(-Sim.below(54)))
+    relative = sim.one_of([near_edge, any_number().abs(), F64(Sim.below(40)) / 10.0])
+
+    // NOTES.md says that a margin is coarser than this below 1e-308.
+    if not relative.is_finite() or relative * x.abs() < F64.smallest_normal() { continue }
+    error = model.exact(stored).sub(model.exact(x)).abs().mul(model.exact(1.0))
+    limit = model.exact(relative).mul(model.exact(x).abs())
+    is_close = error.sub(limit).abs().shl(52).compare(error) <= 0
+    expect is_close or Tolerance { relative }.allows(x, stored) == (error.compare(limit) <= 0)
+  }
 }
 
 test "a margin can't be negative or a NaN" {
