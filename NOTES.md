@@ -37,7 +37,7 @@ These hold with an offset or plain zeros too.
 - `Packed` doesn't look at the padding of the bytes that it's given.
 
 ### Proposals
-- A tolerance compares the original value with the one that comes back, and is worked out in F64. That differs from exact arithmetic by more than a last digit only where `relative * |x|` is below 1e-308: with `relative: 0.001`, 2.97e-321 may be stored as 2.964e-321, which is 0.17% off.
+- A tolerance compares the original value with the one that comes back, and is worked out in F64. That differs from exact arithmetic by more than a last digit only where `relative * |x|` is below 1e-308: with `relative: 0.001`, 2.97e-321 may be stored as 2.964e-321, which is 0.17% off. An error that's too large for an F64 is judged by its real size.
 - Under a rounding that has a direction, a format only meets a tolerance if each finite value also comes back on that side: no higher under floor, no lower under ceiling, from zero to the value under down, and at the value or beyond it under up, where any side will do for a zero. `Tolerance.allows` takes no rounding, and only looks at the margins.
 - A proposal may overflow within its margins, on the rounding's side or under a half rounding, as when 15.1 is held at a largest value of 15. So its report can count overflows, which include any small negative value that an unsigned format stores as 0.
 - The candidates are the formats with no offset. If the caller allows an offset, and the finite values are all above zero or all below it, each unsigned format is also a candidate with one offset: the finite value nearest to zero, rounded toward zero to a whole number of its units. An offset that's 0 or refused adds no candidate, and no others are searched.

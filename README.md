@@ -61,7 +61,7 @@ demo/main.stet is a longer example.
 - `vanished`: it was rounded to 0.
 - `rounded`: it was rounded to something else.
 
-**A tolerance** has an `absolute` margin and a `relative` one, which are 0 if left out. A finite `x` may be stored as a finite `y` if `|y - x| <= absolute` or `|y - x| <= relative * |x|`, worked out in F64. An infinity or a NaN has to stay what it is.
+**A tolerance** has an `absolute` margin and a `relative` one, which are 0 if left out. A finite `x` may be stored as a finite `y` if `|y - x| <= absolute` or `|y - x| <= relative * |x|`, worked out in F64. An error that's too large for an F64 is judged by its real size. An infinity or a NaN has to stay what it is.
 
 Under a rounding that has a direction, `y` also has to be **on the rounding's side** of `x`, so a proposal gives safe bounds:
 
@@ -143,7 +143,7 @@ These hold for every supported format, with or without an offset or plain zeros,
 
 The proofs stop at the source code. They rely on the claims of Stet's own libraries, and don't cover the machine code that it's built into.
 
-"Within the tolerance" is proved as it's worked out in F64, and not in exact arithmetic. The two differ by more than a last digit only at the ends of an F64's range. Where the error that you allow is below 1e-308, the real error can be up to twice that. Where it's above the largest F64, any finite value passes.
+"Within the tolerance" is proved as it's worked out in F64, and not in exact arithmetic. Where the error that you allow is below 1e-308, the real error can be up to twice that. Elsewhere the two agree to within a last digit, even for an error that's too large for an F64, but that's only tested.
 
 ## What's checked at run time
 That a pattern given to `decode` fits the width, that a count is from 0 to 2^56, and that a margin isn't negative or NaN. A call that breaks one of these panics. So if one comes from a file or a user, test it first by `format.has_code(code)`, `Size.of(count)` or `anyfloat.Margin.of(margin)`. A program that does can declare `must not panic`, and be released whichever calls it makes.

@@ -19,10 +19,15 @@ pub data Tolerance { relative: Margin = 0.0, absolute: Margin = 0.0 }
 // This only looks at the margins, and `meets` also looks at the rounding's side.
 pub inline fn Tolerance.allows(self, original: F64, stored: F64) -> Bool {
   spec miss = (stored - original).abs()
+  spec is_within_share = if miss.is_finite() {
+    miss <= @relative * original.abs()
+  } else {
+    stored.abs() <= (@relative - 1.0) * original.abs()
+  }
 
   claim result
     == if original.is_finite() {
-      stored.is_finite() and (miss <= @absolute or miss <= @relative * original.abs())
+      stored.is_finite() and (miss <= @absolute or is_within_share)
     } else {
       identical(stored, original)
     }
@@ -30,7 +35,16 @@ pub inline fn Tolerance.allows(self, original: F64, stored: F64) -> Bool {
   if original.is_nan() { return stored.is_nan() }
   if not original.is_finite() or not stored.is_finite() { return stored == original }
   error = (stored - original).abs()
-  error <= @absolute or error <= @relative * original.abs()
+
+  // An error that overflows is across 0, so it's the sum of the two sizes. Then the original's size
+  // is taken from both the error and its limit.
+  (part, share) = if error.is_finite() {
+    (error, @relative)
+  } else {
+    (stored.abs(), @relative - 1.0)
+  }
+
+  error <= @absolute or part <= share * original.abs()
 }
 
 inline fn is_wrong_side(original: F64, stored: F64, rounding: Round) -> Bool {

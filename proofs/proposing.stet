@@ -20,6 +20,7 @@ proof fn higher_bias_is_smaller(format: Format, other: Format, code: Int) {
 
 proof fn nearer_is_allowed(tolerance: Tolerance, value: F64, near: F64, far: F64) {
   require value.is_finite(), far <= near <= value or value <= near <= far
+  require value >= 0.0 and far >= 0.0 or value <= 0.0 and far <= 0.0
   claim if tolerance.allows(value, far) { tolerance.allows(value, near) }
 }
 
