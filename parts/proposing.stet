@@ -47,6 +47,7 @@ pub inline fn Tolerance.allows(self, original: F64, stored: F64) -> Bool {
   error <= @absolute or part <= share * original.abs()
 }
 
+// This runs in a vector loop, so it can't `match` on the rounding.
 inline fn is_wrong_side(original: F64, stored: F64, rounding: Round) -> Bool {
   (is_higher, is_lower) = (stored > original, stored < original)
   is_nearer = ((original > 0.0) & is_lower) | ((original < 0.0) & is_higher)

@@ -33,9 +33,6 @@ simd fn Survey.new(values: [F64], tolerance: Tolerance, rounding: Round) -> Surv
       values[..done],
     )
     invariant is_lasting_size(F64.from_ordered_bits(smallest), values, tolerance, rounding)
-    invariant has_nan == is_among(F64.nan(), values[..done])
-    invariant has_infinity == is_among(F64.infinity(), values[..done])
-    invariant has_minus_infinity == is_among(-F64.infinity(), values[..done])
 
     low = min(low, if value.is_finite() { value.ordered_bits() } else { top })
     high = max(high, if value.is_finite() { value.ordered_bits() } else { bottom })

@@ -67,8 +67,6 @@ proof fn wider_range_keeps(
 
   prove format.rounds_to(size, is_negative, rounding, code, encoded.outcome())
   prove other.rounds_to(size, is_negative, rounding, other_code, other_encoded.outcome())
-  prove other_code <= last
-  prove code <= last
   code_size_rises(format, last, code + 1)
   goes_past_bounds(format, code, size, is_negative, rounding)
   prove code == last
@@ -155,11 +153,11 @@ proof fn lower_biases_miss_too(demand: Demand, format: Format, limit: F64) {
       }
     } by {
       lower_bias_is_no_nearer(format, other, limit, value, tolerance, rounding)
-      prove identical(value, if value < 0.0 { -size } else { size })
     }
   }
 }
 
+// Only an overflow can be stored on the wrong side.
 proof fn only_overflows_go_astray(format: Format, value: F64, rounding: Round) {
   spec encoded = format.store(value, rounding)
 
@@ -171,11 +169,10 @@ proof fn only_overflows_go_astray(format: Format, value: F64, rounding: Round) {
     stored = format.load(encoded.code)
     code = format.without_sign(encoded.code)
     size = size_of(value) - format.offset_size()
-    zero_has_no_size(format)
     sizes_are_in_order(value, stored)
+
+    // In range, the rounding chooses the neighbor on its own side.
     if not format.is_short_of_range(value) {
-      prove size >= 0
-        and format.rounds_to(size, has_minus(value), rounding, code, encoded.outcome())
       rounded_size_is_closest(format, size, has_minus(value), rounding, code, 0)
     }
   }
