@@ -118,7 +118,7 @@ The other values, the outcomes, the report, the width and the layout don't chang
 ## Speed
 On one core of a Xeon with AVX-512, packing takes about 5 ns a value and unpacking about 3, where copying the array takes 2. A proposal for ten million values takes about 0.1 s, and one for just a few can take 30 ms if it needs many fraction bits. Without AVX-512, packing and unpacking are somewhat slower, and a proposal takes three or four times as long. With an offset, packing and unpacking take about twice as long, and a proposal for ten million values takes 0.1 to 0.2 s. Without AVX-512, each of the three takes three or four times as long as that. Packing takes about as long with plain zeros as without. To time it yourself, run `stet build bench/main.stet -o tmp/bench && tmp/bench`.
 
-Wide margins, huge values and specials don't slow a proposal down, in any order or rounding. What does is arithmetic below 1e-308, which processors are slow at: ten million such values take 0.2 s, or 0.8 s without AVX-512, and a relative margin that small can make a proposal for a few take 0.15 s. The data may also be read more than once, and no bound on that is proved, but a search for slow inputs found none over 0.1 s for a million values. All of these times are for a native build.
+Wide margins, huge values and specials leave a proposal within those times, in any order or rounding. What's slower is arithmetic below 1e-308: ten million such values take up to 0.4 s, or about 2 s without AVX-512, and a relative margin that small can make a proposal for just a few take 0.15 s. The data may also be read more than once. No bound on that is proved, but a search for slow inputs, with ordinary relative margins, found none over 0.1 s for a million values. All of these times are for a native build.
 
 ## What's proved
 These hold for every supported format, with or without an offset or plain zeros, and for every rounding mode and input. parts/meaning.stet defines a pattern's value and each rounding in exact arithmetic, and parts/laws.stet has the rules that span several calls.
