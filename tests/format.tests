@@ -12,6 +12,23 @@ test "every choice is kept" {
   expect format.width() == 5
 }
 
+test "a format can be rebuilt from its eight settings" {
+  moved = Format(2, 2, 1, false, :finite, has_subnormals: false, offset: -1000.125)
+  expect "{moved}" == "unsigned e2m2, bias 1, finite only, no subnormals, offset -1000.125"
+
+  format = each(anyfloat.e4m3.with_plain_zeros(), moved)
+  expect format == Format(
+    format.exponent_bits,
+    format.fraction_bits,
+    format.bias,
+    format.is_signed,
+    format.specials,
+    format.has_subnormals,
+    format.offset(),
+    format.has_plain_zeros,
+  )
+}
+
 test "a width that's out of range is refused" {
   exponent_bits = each(Int.min_value(), 0, 12, Int.max_value())
   expect Format(exponent_bits, 3) fails :exponent_bits(_)

@@ -18,10 +18,22 @@ test "an empty array takes no bytes" {
   expect packed.bytes.is_empty() and packed.unpack().is_empty() and report == Report {}
 }
 
+test "the packed size is the fewest bytes that have room" {
+  format = Format(3, 3)
+  expect format.width() == 7
+  expect [0, 1, 8, 9].map(count => format.packed_size(count)) == [0, 1, 7, 8]
+}
+
 test "the report counts each value once" {
   (packed, report) = e2m1.pack([1.0, 0.0, 1.1, 2.9, 6.5, 0.1, 100.0, -F64.infinity()])
   expect packed.unpack() == [1.0, 0.0, 1.0, 3.0, 6.0, 0.0, 6.0, -6.0]
   expect "{report}" == "2 exact, 3 rounded, 1 vanished, 2 overflowed"
+}
+
+test "a report's total adds up all four outcomes" {
+  (_, report) = e2m1.pack([1.0, 1.1, 0.1, 100.0])
+  expect report == Report { exact: 1, rounded: 1, vanished: 1, overflowed: 1 }
+  expect report.total() == 4
 }
 
 test "a NaN is kept, or refused by its index" {

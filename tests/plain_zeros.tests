@@ -90,6 +90,13 @@ test "-0.0 keeps its sign, so that its code survives decoding and encoding" {
   expect plain_e4m3.pack([-0.0, 0.0], rounding).0.bytes == [0x80, 0x00]
 }
 
+test "a mask makes -0.0 of a negative value, and adding 0.0 takes the sign off" {
+  masked = [-2.0, 3.0, -0.5].map(value => value * 0.0)
+  (packed, report) = plain_e4m3.pack(masked)
+  expect packed.bytes == [128, 0, 128] and report == Report { exact: 3 }
+  expect plain_e4m3.pack(masked.map(value => value + 0.0)).0.bytes == [0, 0, 0]
+}
+
 test "a proposal has no plain zeros, and still meets the tolerance with them" {
   (values, tolerance) = ([-0.0004, 0.5, -0.25], Tolerance { absolute: 0.001 })
   format = propose(values, tolerance)

@@ -1,4 +1,4 @@
-import anyfloat { Format, Tolerance, propose }
+import anyfloat { Format, Tolerance, e2m1, e4m3, propose }
 import sim
 import ./model
 
@@ -18,6 +18,17 @@ test "no margin lets a value become or stop being a special" {
   expect not tolerance.allows(infinity, each(1e308, -infinity, F64.nan()))
   expect not tolerance.allows(each(1e308, F64.nan()), infinity)
   expect not tolerance.allows(1.0, F64.nan())
+}
+
+test "a format meets a tolerance on no values" {
+  expect e2m1.meets([], Tolerance {}, each(Round.all))
+}
+
+test "no margin makes up for a special that the format lacks" {
+  (rounding, endless) = (each(Round.all), Tolerance { absolute: infinity })
+  expect not e2m1.meets([1.0, F64.nan()], endless, rounding)
+  expect e4m3.meets([1.0, F64.nan()], Tolerance {}, rounding)
+  expect not e4m3.meets([infinity], endless, rounding)
 }
 
 test "an error that's too large for an F64 is judged by its real size" {
@@ -58,8 +69,8 @@ test "a margin can't be negative or a NaN" {
 }
 
 test "a format's own values bring back that format" {
-  values = List.filled_by(16, code => anyfloat.e2m1.decode(u64(code)))
-  expect propose(values, Tolerance {}) == anyfloat.e2m1
+  values = List.filled_by(16, code => e2m1.decode(u64(code)))
+  expect propose(values, Tolerance {}) == e2m1
 }
 
 test "bytes need 8 bits and no sign" {
@@ -80,6 +91,15 @@ test "specials and signs in the data get codes" {
     == "unsigned e1m1, bias 0, NaN only, subnormals"
   expect "{propose([1.0, F64.nan(), -infinity], Tolerance {})}"
     == "signed e1m1, bias 0, IEEE specials, subnormals"
+}
+
+test "a lone special gets the fewest bits that have a code for it" {
+  (value, name) = each(
+    (F64.nan(), "unsigned e1m0, bias 0, NaN only, subnormals"),
+    (infinity, "unsigned e1m0, bias 0, IEEE specials, subnormals"),
+    (-infinity, "signed e1m0, bias 0, IEEE specials, subnormals"),
+  )
+  expect "{propose([value], Tolerance {}, may_use_offset: each(false, true))}" == name
 }
 
 test "the rounding matters" {

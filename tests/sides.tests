@@ -36,6 +36,27 @@ test "a small negative value needs a sign under the floor, but not where 0 is on
   expect propose(values, tolerance, rounding).pack(values, rounding).1.overflowed == 1
 }
 
+test "a proposal only lets a small value vanish if 0 is on the rounding's side" {
+  (values, tolerance, rounding) = ([0.001, 1.0], Tolerance { absolute: 0.01 }, each(Round.all))
+  if rounding is :ceiling | :up {
+    name = "unsigned e3m1, bias 7, NaN only, subnormals"
+    expect_proposal(values, tolerance, rounding, name, [0.0078125, 1.0])
+  } else {
+    name = "unsigned e1m0, bias 1, finite only, subnormals"
+    expect_proposal(values, tolerance, rounding, name, [0.0, 1.0])
+    expect propose(values, tolerance, rounding).encode(0.001, rounding).outcome is :vanished
+  }
+}
+
+test "under the floor or up, -0.0 needs no sign, but the next value below it does" {
+  rounding = each(Round.floor, Round.up)
+  unsigned = "unsigned e1m0, bias 1, finite only, subnormals"
+  expect_proposal([-0.0, 1.0], Tolerance {}, rounding, unsigned, [0.0, 1.0])
+
+  signed = "signed e1m0, bias 1, finite only, subnormals"
+  expect_proposal([-5e-324, 1.0], Tolerance { absolute: 1.0 }, rounding, signed, [-1.0, 1.0])
+}
+
 test "a proposal only holds a value at its largest if that's on the rounding's side" {
   (values, tolerance) = ([1.0, 9.0, 15.1], Tolerance { absolute: 0.2 })
   wide = "unsigned e1m5, bias -2, NaN only, subnormals"
@@ -60,6 +81,18 @@ test "a proposal with an offset stays on the rounding's side" {
     [1000.0, 1001.0, 1004.0],
     may_use_offset: true,
   )
+}
+
+test "a proposal with a negative offset stays on the rounding's side" {
+  (values, tolerance) = ([-1000.0, -1001.0, -1003.2], Tolerance { absolute: 0.9 })
+  rounding = each(Round.all)
+  (name, last) = if rounding is :floor | :up {
+    ("unsigned e2m0, bias 1, finite only, subnormals, offset -1000", -1004.0)
+  } else {
+    ("unsigned e1m1, bias 0, finite only, subnormals, offset -1000", -1003.0)
+  }
+
+  expect_proposal(values, tolerance, rounding, name, [-1000.0, -1001.0, last], may_use_offset: true)
 }
 
 test "an overflow within the margins only meets the tolerance on the rounding's side" {
