@@ -1,4 +1,5 @@
-// What the claims mean, in exact arithmetic. None of this runs.
+// What the claims mean, in exact arithmetic: a code's value, each rounding, and last the formats
+// that a proposal chooses among and their order. None of this runs.
 //
 // A *size* is a number's absolute value in units of 2^-1074, the smallest F64, so it's always
 // whole.
@@ -233,5 +234,62 @@ pub spec fn is_on_side(value: F64, stored: F64, rounding: Round) -> Bool {
     :down => 0.0 <= stored <= value or value <= stored <= 0.0
     :up => value == 0.0 or 0.0 < value <= stored or stored <= value < 0.0
     :half_even | :half_up | :half_down => true
+  }
+}
+
+// Whether a proposal for these values is weighed against this format. One with plain zeros counts,
+// though it's never proposed.
+pub spec fn Format.is_candidate(self, values: [F64], may_use_offset: Bool) -> Bool {
+  @offset_units == 0 or may_use_offset and @starts_at_nearest(values)
+}
+
+// Whether no finite value is short of the offset, and one of them is less than a unit past it.
+pub spec fn Format.starts_at_nearest(self, values: [F64]) -> Bool {
+  (every value in values { not value.is_finite() or not @is_short_of_range(value) })
+    and any value in values {
+      value.is_finite() and size_of(value) < @offset_size() + @unit_size()
+    }
+}
+
+// Whether this would be proposed before another format of its width, if both would do.
+pub spec fn Format.is_preferred_to(self, other: Format) -> Bool {
+  if @shape() == other.shape() {
+    @bias_distance() < other.bias_distance()
+      or @bias_distance() == other.bias_distance() and @bias < other.bias
+  } else {
+    @shape().preference() < other.shape().preference()
+  }
+}
+
+// How far the bias is from the standard one.
+pub spec fn Format.bias_distance(self) -> Int {
+  standard_bias = (1 << (@exponent_bits - 1)) - 1
+  max(@bias - standard_bias, standard_bias - @bias)
+}
+
+// Orders the shapes of one width, with the best lowest: by having no offset, then exponent bits,
+// then specials, then subnormals, and then a sign. Each term outweighs all of those after it.
+spec fn Shape.preference(self) -> Int {
+  specials = match @specials {
+    :ieee => 0
+    :nan_only => 1
+    :finite => 2
+  }
+
+  144 * Int(@has_offset)
+    + 12 * @exponent_bits
+    + 4 * specials
+    + 2 * Int(not @has_subnormals)
+    + Int(not @is_signed)
+}
+
+spec fn Format.shape(self) -> Shape {
+  Shape {
+    is_signed: @is_signed,
+    exponent_bits: @exponent_bits,
+    fraction_bits: @fraction_bits,
+    specials: @specials,
+    has_subnormals: @has_subnormals,
+    has_offset: @has_offset(),
   }
 }

@@ -61,20 +61,6 @@ pub fn propose(
   binary64  // This holds every F64 exactly.
 }
 
-// Whether a proposal for these values is weighed against this format. One with plain zeros counts,
-// though it's never proposed.
-pub spec fn Format.is_candidate(self, values: [F64], may_use_offset: Bool) -> Bool {
-  @offset_units == 0 or may_use_offset and @starts_at_nearest(values)
-}
-
-// Whether no finite value is short of the offset, and one of them is less than a unit past it.
-pub spec fn Format.starts_at_nearest(self, values: [F64]) -> Bool {
-  (every value in values { not value.is_finite() or not @is_short_of_range(value) })
-    and any value in values {
-      value.is_finite() and size_of(value) < @offset_size() + @unit_size()
-    }
-}
-
 // `extremes` and `smallest` are a Survey's. `start` is what an offset is rounded from, if there may
 // be one.
 type Demand {
@@ -181,50 +167,7 @@ data Shape {
   has_offset: Bool = false,
 }
 
-spec fn Format.shape(self) -> Shape {
-  Shape {
-    is_signed: @is_signed,
-    exponent_bits: @exponent_bits,
-    fraction_bits: @fraction_bits,
-    specials: @specials,
-    has_subnormals: @has_subnormals,
-    has_offset: @has_offset(),
-  }
-}
-
 spec fn Shape.width(self) -> Int { Int(@is_signed) + @exponent_bits + @fraction_bits }
-
-// Orders the shapes of one width, with the best lowest: by having no offset, then exponent bits,
-// then specials, then subnormals, and then a sign. Each term outweighs all of those after it.
-spec fn Shape.preference(self) -> Int {
-  specials = match @specials {
-    :ieee => 0
-    :nan_only => 1
-    :finite => 2
-  }
-
-  144 * Int(@has_offset)
-    + 12 * @exponent_bits
-    + 4 * specials
-    + 2 * Int(not @has_subnormals)
-    + Int(not @is_signed)
-}
-
-// How far the bias is from the standard one.
-pub spec fn Format.bias_distance(self) -> Int {
-  standard_bias = (1 << (@exponent_bits - 1)) - 1
-  max(@bias - standard_bias, standard_bias - @bias)
-}
-
-// Whether this would be proposed before another format of its width, if both would do.
-pub spec fn Format.is_preferred_to(self, other: Format) -> Bool {
-  if @shape() == other.shape() {
-    @bias_distance() < other.bias_distance()
-      or @bias_distance() == other.bias_distance() and @bias < other.bias
-  } else {
-    @shape().preference() < other.shape().preference()
-  }
-}
 
 spec fn are_best_first(shapes: [Shape]) -> Bool {
   every later in 0..shapes.size {
