@@ -53,7 +53,7 @@ fn Demand.ends_too_low(self, format: Format) -> Bool {
 
   high = format.largest()
   low = if format.is_signed { -high } else { 0.0 }
-  for value in @extremes {
+  for value in @survey.extremes {
     if low <= value <= high or format.keeps(value, @tolerance, @rounding) { continue }
     proof higher_biases_miss_too(format, value, @tolerance, @rounding)
     return true
@@ -75,8 +75,8 @@ fn Demand.starts_too_high(self, format: Format) -> Bool {
   proof lower_biases_miss_too(self, format, limit)
 
   // The smallest value may have either sign.
-  limit > @smallest
-    and not (@tolerance.allows(@smallest, limit) or @tolerance.allows(-@smallest, -limit))
+  size = @survey.smallest
+  limit > size and not (@tolerance.allows(size, limit) or @tolerance.allows(-size, -limit))
 }
 
 // Returns the first bias that's worth trying with an offset, and the one after the last. Their

@@ -37,7 +37,7 @@ pub fn propose(
   }
 
   demand = Demand(values, tolerance, rounding, may_use_offset)
-  var hard = HardValues { values: demand.extremes, all: values }
+  var hard = HardValues { values: demand.survey.extremes, all: values }
   for width in 1..64 {
     invariant hard.are_in(demand)
     invariant every other: Format {
@@ -58,17 +58,10 @@ pub fn propose(
   binary64  // This holds every F64 exactly.
 }
 
-// `extremes` and `smallest` are a Survey's. `start` is what an offset is rounded from, if there may
-// be one.
-type Demand {
-  values: [F64],
-  tolerance: Tolerance,
-  rounding: Round,
-  extremes: List<F64>,
-  smallest: F64,
-  start: F64?,
-}
-  claim are_among(@extremes, @values) and is_lasting_size(@smallest, @values, @tolerance, @rounding)
+// What a proposal has to meet. `start` is what an offset is rounded from, if there may be one.
+type Demand { values: [F64], tolerance: Tolerance, rounding: Round, survey: Survey, start: F64? }
+  claim are_among(@survey.extremes, @values)
+  claim is_lasting_size(@survey.smallest, @values, @tolerance, @rounding)
   claim if @start is some(start) { start.is_finite() }
 
 spec fn Demand.is_met_by(self, format: Format) -> Bool {
@@ -106,14 +99,7 @@ fn Demand.new(
     }
   }
 
-  Demand {
-    values,
-    tolerance,
-    rounding,
-    extremes: survey.extremes(),
-    smallest: survey.smallest,
-    start,
-  }
+  Demand { values, tolerance, rounding, survey, start }
 }
 
 fn find_bias(shape: Shape, demand: Demand, edit hard: HardValues) -> Format? {

@@ -2,29 +2,27 @@
 
 part of anyfloat
 
-// `low` and `high` are the ends of the finite values, and `smallest` is the least size of those
-// that can't be stored as 0. Each is infinite if there's no such value.
 data Survey {
+  // The ends of the finite values, and the least size of those that can't be stored as 0. Each is
+  // infinite if there's no such value.
   low: F64,
   high: F64,
   smallest: F64,
-  has_nan: Bool,
-  has_infinity: Bool,
-  has_minus_infinity: Bool,
+  // The values that a range is likeliest to miss: the finite ends, and each special.
+  extremes: List<F64>,
 }
 
 simd fn Survey.new(values: [F64], tolerance: Tolerance, rounding: Round) -> Survey {
   claim are_finite_ends(result.low, result.high, values)
   claim is_lasting_size(result.smallest, values, tolerance, rounding)
-  claim result.has_nan == is_among(F64.nan(), values)
-  claim result.has_infinity == is_among(F64.infinity(), values)
-  claim result.has_minus_infinity == is_among(-F64.infinity(), values)
+  claim are_among(result.extremes, values)
+  claim every value in values { value.is_finite() or is_among(value, result.extremes) }
 
   // This compares ordered bits, since a loop that compares floats is slow on sorted data.
   simd512.enable()
   (top, bottom) = (F64.infinity().ordered_bits(), (-F64.infinity()).ordered_bits())
   var low = top, high = bottom, smallest = top
-  var has_nan = false, has_infinity = false, has_minus_infinity = false
+  var has_nan = false, has_plus_infinity = false, has_minus_infinity = false
   for done, value in values {
     invariant bottom <= low <= top and bottom <= high <= top and bottom <= smallest <= top
     invariant are_finite_ends(
@@ -39,33 +37,22 @@ simd fn Survey.new(values: [F64], tolerance: Tolerance, rounding: Round) -> Surv
     size = if tolerance.may_vanish(value, rounding) { top } else { value.abs().ordered_bits() }
     smallest = min(smallest, size)
     has_nan |= value.is_nan()
-    has_infinity |= value == F64.infinity()
+    has_plus_infinity |= value == F64.infinity()
     has_minus_infinity |= value == -F64.infinity()
   }
 
-  Survey {
-    low: F64.from_ordered_bits(low),
-    high: F64.from_ordered_bits(high),
-    smallest: F64.from_ordered_bits(smallest),
-    has_nan,
-    has_infinity,
-    has_minus_infinity,
-  }
+  (lowest, highest) = (F64.from_ordered_bits(low), F64.from_ordered_bits(high))
+  var extremes = List<F64>()
+  if lowest <= highest { extremes.extend([lowest, highest]) }
+  if has_nan { extremes.push(F64.nan()) }
+  if has_plus_infinity { extremes.push(F64.infinity()) }
+  if has_minus_infinity { extremes.push(-F64.infinity()) }
+  Survey { low: lowest, high: highest, smallest: F64.from_ordered_bits(smallest), extremes }
 }
 
 // Returns whether a value may be stored as 0.
 inline fn Tolerance.may_vanish(self, value: F64, rounding: Round) -> Bool {
   @allows(value, 0.0) and (value == 0.0 or not is_outward(value < 0.0, rounding))
-}
-
-// Returns the values that a range is likeliest to miss: the finite ends, and each special.
-fn Survey.extremes(self) -> List<F64> {
-  var extremes = List<F64>()
-  if @low <= @high { extremes.extend([@low, @high]) }
-  if @has_nan { extremes.push(F64.nan()) }
-  if @has_infinity { extremes.push(F64.infinity()) }
-  if @has_minus_infinity { extremes.push(-F64.infinity()) }
-  extremes
 }
 
 // Returns the finite value that's nearest to 0, if they're all above 0 or all below it.

@@ -135,7 +135,7 @@ proof fn lower_bias_is_no_nearer(
 }
 
 proof fn lower_biases_miss_too(demand: Demand, format: Format, limit: F64) {
-  spec (size, tolerance, rounding) = (demand.smallest, demand.tolerance, demand.rounding)
+  spec (size, tolerance, rounding) = (demand.survey.smallest, demand.tolerance, demand.rounding)
 
   require not format.has_offset(), format.finite_count() > 1, format.stands_for(1, limit)
 
