@@ -7,6 +7,6 @@ pub module
 must not panic
 
 part parts/format, parts/decoding, parts/encoding, parts/offsets, parts/packing
-part parts/tolerance, parts/surveying, parts/shapes, parts/biases, parts/proposing
+part parts/tolerance, parts/surveying, parts/shapes, parts/biases, parts/searching, parts/proposing
 part parts/meaning, parts/laws
 part proofs/decoding, proofs/encoding, proofs/offsets, proofs/order, proofs/proposing
