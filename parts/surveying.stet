@@ -50,11 +50,6 @@ simd fn Survey.new(values: [F64], tolerance: Tolerance, rounding: Round) -> Surv
   Survey { low: lowest, high: highest, smallest: F64.from_ordered_bits(smallest), extremes }
 }
 
-// Returns whether a value may be stored as 0.
-inline fn Tolerance.may_vanish(self, value: F64, rounding: Round) -> Bool {
-  @allows(value, 0.0) and (value == 0.0 or not is_outward(value < 0.0, rounding))
-}
-
 // Returns the finite value that's nearest to 0, if they're all above 0 or all below it.
 fn Survey.nearest_to_zero(self) -> F64? {
   if @low > @high { none } else if @low > 0.0 { @low } else if @high < 0.0 { @high } else { none }

@@ -8,8 +8,9 @@ pub type Margin = F64 where it >= 0.0
 // `relative` is a share of the original's size. `Tolerance {}` allows no error.
 pub data Tolerance { relative: Margin = 0.0, absolute: Margin = 0.0 }
 
-// Whatever the margins, an infinity or a NaN has to stay what it is, and so does a finite number.
-// This only looks at the margins, and `meets` also looks at the rounding's side.
+// Returns whether the stored value is within a margin of the original. However wide they are, a
+// finite number has to stay finite, and an infinity or a NaN has to stay what it is. This only
+// looks at the margins, and `meets` also looks at the rounding's side.
 pub inline fn Tolerance.allows(self, original: F64, stored: F64) -> Bool {
   spec miss = (stored - original).abs()
   spec is_within_share = if miss.is_finite() {
@@ -40,7 +41,8 @@ pub inline fn Tolerance.allows(self, original: F64, stored: F64) -> Bool {
   error <= @absolute or part <= share * original.abs()
 }
 
-// This runs in a vector loop, so it can't `match` on the rounding.
+// Returns whether a finite value came back against the rounding's direction. This runs in vector
+// loops, so it can't `match` on the rounding.
 inline fn is_wrong_side(original: F64, stored: F64, rounding: Round) -> Bool {
   (is_higher, is_lower) = (stored > original, stored < original)
   is_nearer = ((original > 0.0) & is_lower) | ((original < 0.0) & is_higher)
@@ -49,6 +51,11 @@ inline fn is_wrong_side(original: F64, stored: F64, rounding: Round) -> Bool {
     | ((rounding is :ceiling) & is_lower)
     | ((rounding is :down) & is_outside)
     | ((rounding is :up) & is_nearer)
+}
+
+// Returns whether a value may be stored as 0.
+inline fn Tolerance.may_vanish(self, value: F64, rounding: Round) -> Bool {
+  @allows(value, 0.0) and not is_wrong_side(value, 0.0, rounding)
 }
 
 // Returns whether the format would store every one of the values within the tolerance's margins,
