@@ -76,12 +76,12 @@ inline fn Format.magnitude_of(self, code: u64) -> u64 {
   // A subnormal moves up until its first 1 is the leading one, or as far as an F64's exponent
   // allows.
   leading_zeros = max(f64_fraction_bits + 1 - aligned.bit_width(), 0)
-  lift = min(leading_zeros, Int(@has_subnormals) * @field_offset())
+  lift = min(leading_zeros, Int(@has_subnormals) * @bias_difference())
   proof lifted_code(self, code, aligned, lift)
   if code == 0 {
     0
   } else {
-    (aligned <<% lift) +% u64(@field_offset() - lift) * f64_leading_one
+    (aligned <<% lift) +% u64(@bias_difference() - lift) * f64_leading_one
   }
 }
 
@@ -97,7 +97,7 @@ inline fn Format.largest_code(self) -> u64 {
 }
 
 // Returns what to add to this format's exponent field to get an F64's.
-inline fn Format.field_offset(self) -> Int { f64_bias - @bias }
+inline fn Format.bias_difference(self) -> Int { f64_bias - @bias }
 
 // Returns how many more fraction bits an F64 has.
 inline fn Format.dropped_bits(self) -> Int { f64_fraction_bits - @fraction_bits }

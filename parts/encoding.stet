@@ -164,21 +164,22 @@ inline fn Format.locate(self, magnitude: u64) -> Place {
   claim result.below < f64_sign and result.twice_past < u64.max_value()
 
   // Without subnormals, there's a wide gap between 0 and the smallest value.
-  smallest = u64(@field_offset()) * f64_leading_one + (u64(1) << @dropped_bits())
+  smallest = u64(@bias_difference()) * f64_leading_one + (u64(1) << @dropped_bits())
   if magnitude < smallest and not @has_subnormals {
     twice = magnitude + min(magnitude, f64_leading_one)
     proof place_below_smallest(self, magnitude)
     return Place { below: 0, twice_past: twice, gap: smallest }
   }
 
-  // Taking the offset from the exponent field leaves the code, with more fraction bits after it. If
-  // the value is subnormal here, the field stops at 1, and the rest of the offset becomes a shift.
+  // Taking the difference of the biases from the exponent field leaves the code, with more fraction
+  // bits after it. If the value is subnormal here, the field stops at 1, and the rest of that
+  // difference becomes a shift.
   spare = max(Int(magnitude >> f64_fraction_bits) - Int(@has_subnormals), 0)
-  taken = min(spare, @field_offset())
+  taken = min(spare, @bias_difference())
   long_code = magnitude - u64(taken) * f64_leading_one
 
   // A shift of 63 already leaves less than half of the smallest code, as any longer one would.
-  shift = min(@dropped_bits() + @field_offset() - taken, 63)
+  shift = min(@dropped_bits() + @bias_difference() - taken, 63)
   gap = u64(1) << shift
   proof shift_is_division(long_code, shift)
   proof place_by_division(self, magnitude, taken, shift)

@@ -107,12 +107,12 @@ inline fn Format.keeps(self, value: F64, tolerance: Tolerance, rounding: Round) 
     == (@can_hold(value) and tolerance.allows(value, back) and is_on_side(value, back, rounding))
 
   format = @without_plain_zeros()
-  encoded = format.store(value, rounding)
-  stored = format.load(encoded.code)
+  stored = format.store(value, rounding)
+  loaded = format.load(stored.code)
 
   // Only an overflow can end up on the wrong side, so most values are spared that test.
   proof only_overflows_go_astray(format, value, rounding)
   @can_hold(value)
-    and tolerance.allows(value, stored)
-    and not (encoded.has_overflowed and is_wrong_side(value, stored, rounding))
+    and tolerance.allows(value, loaded)
+    and not (stored.has_overflowed and is_wrong_side(value, loaded, rounding))
 }

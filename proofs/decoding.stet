@@ -31,7 +31,7 @@ proof fn fraction_and_dropped_bits(format: Format) {
 
 proof fn subnormal_code_size(format: Format, code: Int) {
   require format.has_subnormals, 0 <= code, code * pow2(format.dropped_bits()) <= f64_leading_one
-  claim format.code_size(code) == code * pow2(format.dropped_bits() + format.field_offset())
+  claim format.code_size(code) == code * pow2(format.dropped_bits() + format.bias_difference())
 
   fraction_and_dropped_bits(format)
 }
@@ -42,14 +42,14 @@ proof fn normal_code_size(format: Format, code: Int) {
 
   require code > 0, not format.has_subnormals or aligned >= f64_leading_one
 
-  claim format.code_size(code) == f64_size(aligned + format.field_offset() * f64_leading_one)
+  claim format.code_size(code) == f64_size(aligned + format.bias_difference() * f64_leading_one)
 
   fraction_and_dropped_bits(format)
   one = pow2(format.fraction_bits)
   step = pow2(format.dropped_bits())
   (field, fraction) = (code / one, code % one)
   prove aligned == field * f64_leading_one + fraction * step
-  scale = field + format.field_offset() - 1
+  scale = field + format.bias_difference() - 1
   pow2_of_sum(format.dropped_bits(), scale)
 }
 
@@ -60,7 +60,7 @@ proof fn code_size_rises_by_one(format: Format, code: Int) {
   claim 0 <= format.code_size(code) < format.code_size(code + 1)
 
   step = pow2(format.dropped_bits())
-  base = format.field_offset() * f64_leading_one
+  base = format.bias_difference() * f64_leading_one
   if format.has_subnormals and code < pow2(format.fraction_bits) {
     fraction_and_dropped_bits(format)
 
@@ -108,7 +108,7 @@ proof fn aligned_code_fits(format: Format, code: u64) {
 
   require code <= format.largest_code()
 
-  claim aligned + format.field_offset() * f64_leading_one < f64_infinity
+  claim aligned + format.bias_difference() * f64_leading_one < f64_infinity
   claim code <<% format.dropped_bits() == aligned
 
   largest_code_is_finite_count(format)
@@ -129,11 +129,11 @@ proof fn lifting_keeps_within_leading_one(aligned: u64, lift: Int) {
 }
 
 proof fn lifted_code(format: Format, code: u64, aligned: u64, lift: Int) {
-  spec magnitude = (aligned <<% lift) + (format.field_offset() - lift) * f64_leading_one
+  spec magnitude = (aligned <<% lift) + (format.bias_difference() - lift) * f64_leading_one
 
   require code <= format.largest_code(), aligned == code <<% format.dropped_bits()
   require lift
-    == min(max(53 - aligned.bit_width(), 0), Int(format.has_subnormals) * format.field_offset())
+    == min(max(53 - aligned.bit_width(), 0), Int(format.has_subnormals) * format.bias_difference())
 
   claim format.code_size(0) == 0 and f64_size(0) == 0
   claim if code > 0 {
@@ -145,9 +145,9 @@ proof fn lifted_code(format: Format, code: u64, aligned: u64, lift: Int) {
     if format.has_subnormals and aligned < f64_leading_one {
       lifting_keeps_within_leading_one(aligned, lift)
       subnormal_code_size(format, code)
-      f64_size_is_linear(aligned * pow2(lift), format.field_offset() - lift)
-      pow2_of_sum(lift, format.field_offset() - lift)
-      pow2_of_sum(format.dropped_bits(), format.field_offset())
+      f64_size_is_linear(aligned * pow2(lift), format.bias_difference() - lift)
+      pow2_of_sum(lift, format.bias_difference() - lift)
+      pow2_of_sum(format.dropped_bits(), format.bias_difference())
     } else {
       normal_code_size(format, code)
     }

@@ -11,7 +11,7 @@ proof fn shift_is_division(n: u64, shift: Int) {
 }
 
 spec fn Format.first_normal(self) -> Int {
-  @field_offset() * f64_leading_one + (1 << @dropped_bits())
+  @bias_difference() * f64_leading_one + (1 << @dropped_bits())
 }
 
 proof fn place_below_smallest(format: Format, magnitude: Int) {
@@ -39,7 +39,7 @@ proof fn steps_stay_in_block(n: Int, step: Int, count: Int, block: Int) {
 
 proof fn place_of_normal(format: Format, long_code: Int) {
   spec gap = pow2(format.dropped_bits())
-  spec size = f64_size(long_code + format.field_offset() * f64_leading_one)
+  spec size = f64_size(long_code + format.bias_difference() * f64_leading_one)
 
   require long_code >= if format.has_subnormals { Int(f64_leading_one) } else { gap }
 
@@ -54,7 +54,7 @@ proof fn place_of_normal(format: Format, long_code: Int) {
 
   // The value and both of its neighbors lie between the same powers of two, so their bits are
   // spaced as their sizes are.
-  scale = field + format.field_offset() - 1
+  scale = field + format.bias_difference() - 1
   low = below * gap - (field - 1) * f64_leading_one
   f64_size_is_linear(low, scale)
   f64_size_is_linear(low + past, scale)
@@ -62,20 +62,20 @@ proof fn place_of_normal(format: Format, long_code: Int) {
 }
 
 proof fn place_of_subnormal(format: Format, significand: Int, scale: Int) {
-  spec gap = pow2(format.dropped_bits() + format.field_offset() - scale)
+  spec gap = pow2(format.dropped_bits() + format.bias_difference() - scale)
   spec size = significand * pow2(scale)
 
-  require format.has_subnormals, 0 <= scale <= format.field_offset()
+  require format.has_subnormals, 0 <= scale <= format.bias_difference()
   require 0
     <= significand
-    < if scale < format.field_offset() { 2 * f64_leading_one } else { f64_leading_one }
+    < if scale < format.bias_difference() { 2 * f64_leading_one } else { f64_leading_one }
 
   claim format.is_place(size, significand / gap, 2 * (significand % gap), gap)
 
   (below, past) = (significand / gap, significand % gap)
   fraction_and_dropped_bits(format)
-  pow2_of_sum(format.dropped_bits() + format.field_offset() - scale, scale)
-  pow2_grows(format.dropped_bits(), format.dropped_bits() + format.field_offset() - scale)
+  pow2_of_sum(format.dropped_bits() + format.bias_difference() - scale, scale)
+  pow2_grows(format.dropped_bits(), format.dropped_bits() + format.bias_difference() - scale)
   subnormal_code_size(format, below)
 }
 
@@ -84,18 +84,21 @@ proof fn place_by_division(format: Format, magnitude: Int, taken: Int, shift: In
   spec gap = pow2(shift)
 
   require magnitude >= if format.has_subnormals { 0 } else { format.first_normal() }
-  require taken
-    == min(max(magnitude / f64_leading_one - Int(format.has_subnormals), 0), format.field_offset())
-  require shift == min(format.dropped_bits() + format.field_offset() - taken, 63)
+  require taken == min(
+    max(magnitude / f64_leading_one - Int(format.has_subnormals), 0),
+    format.bias_difference(),
+  )
+  require shift == min(format.dropped_bits() + format.bias_difference() - taken, 63)
 
   claim format.is_place(f64_size(magnitude), long_code / gap, 2 * (long_code % gap), gap)
 
-  if not format.has_subnormals or taken == format.field_offset() and long_code >= f64_leading_one {
+  if not format.has_subnormals
+      or taken == format.bias_difference() and long_code >= f64_leading_one {
     place_of_normal(format, long_code)
   } else {
     f64_size_is_linear(long_code, taken)
     place_of_subnormal(format, long_code, taken)
-    full_shift = format.dropped_bits() + format.field_offset() - taken
+    full_shift = format.dropped_bits() + format.bias_difference() - taken
     if full_shift > 63 { pow2_grows(63, full_shift) }
   }
 }

@@ -54,9 +54,9 @@ proof fn wider_range_keeps(
 
   last = format.largest_code()
   (size, is_negative) = (size_of(value), has_minus(value))
-  (encoded, other_encoded) = (format.store(value, rounding), other.store(value, rounding))
-  (stored, other_stored) = (format.load(encoded.code), other.load(other_encoded.code))
-  (code, other_code) = (format.without_sign(encoded.code), other.without_sign(other_encoded.code))
+  (stored, other_stored) = (format.store(value, rounding), other.store(value, rounding))
+  (loaded, other_loaded) = (format.load(stored.code), other.load(other_stored.code))
+  (code, other_code) = (format.without_sign(stored.code), other.without_sign(other_stored.code))
   higher_bias_is_smaller(format, other, last)
   higher_bias_is_smaller(format, other, last + 1)
   sizes_are_in_order(value, format.largest())
@@ -65,16 +65,16 @@ proof fn wider_range_keeps(
     other.goes_past(last, size, is_negative, rounding)
   }
 
-  prove format.rounds_to(size, is_negative, rounding, code, encoded.outcome())
-  prove other.rounds_to(size, is_negative, rounding, other_code, other_encoded.outcome())
+  prove format.rounds_to(size, is_negative, rounding, code, stored.outcome())
+  prove other.rounds_to(size, is_negative, rounding, other_code, other_stored.outcome())
   code_size_rises(format, last, code + 1)
   goes_past_bounds(format, code, size, is_negative, rounding)
   prove code == last
-  stored_size_is_in_range(other, other_encoded.code)
-  sizes_are_in_order(other_stored, stored)
-  sizes_are_in_order(stored, value)
-  prove 0.0 <= other_stored <= stored < value or value < stored <= other_stored <= 0.0
-  nearer_is_allowed(tolerance, value, stored, other_stored)
+  stored_size_is_in_range(other, other_stored.code)
+  sizes_are_in_order(other_loaded, loaded)
+  sizes_are_in_order(loaded, value)
+  prove 0.0 <= other_loaded <= loaded < value or value < loaded <= other_loaded <= 0.0
+  nearer_is_allowed(tolerance, value, loaded, other_loaded)
 }
 
 proof fn higher_biases_miss_too(format: Format, value: F64, tolerance: Tolerance, rounding: Round) {
@@ -122,15 +122,15 @@ proof fn lower_bias_is_no_nearer(
   if limit > value.abs()
       and not tolerance.may_vanish(value, rounding)
       and other.keeps(value, tolerance, rounding) {
-    plain = other.without_plain_zeros()
-    code = plain.store(value, rounding).code
-    stored = plain.load(code)
-    stored_size_is_in_range(plain, code)
-    higher_bias_is_smaller(plain, format, 1)
-    sizes_are_in_order(stored, limit)
-    prove stored != 0.0
-    prove has_minus(stored) == has_minus(value)
-    nearer_is_allowed(tolerance, value, if value < 0.0 { -limit } else { limit }, stored)
+    with_signed_zeros = other.without_plain_zeros()
+    code = with_signed_zeros.store(value, rounding).code
+    loaded = with_signed_zeros.load(code)
+    stored_size_is_in_range(with_signed_zeros, code)
+    higher_bias_is_smaller(with_signed_zeros, format, 1)
+    sizes_are_in_order(loaded, limit)
+    prove loaded != 0.0
+    prove has_minus(loaded) == has_minus(value)
+    nearer_is_allowed(tolerance, value, if value < 0.0 { -limit } else { limit }, loaded)
   }
 }
 
@@ -159,17 +159,17 @@ proof fn lower_biases_miss_too(demand: Demand, format: Format, limit: F64) {
 
 // Only an overflow can be stored on the wrong side.
 proof fn only_overflows_go_astray(format: Format, value: F64, rounding: Round) {
-  spec encoded = format.store(value, rounding)
+  spec stored = format.store(value, rounding)
 
   require not format.has_plain_zeros
 
-  claim encoded.has_overflowed or is_on_side(value, format.load(encoded.code), rounding)
+  claim stored.has_overflowed or is_on_side(value, format.load(stored.code), rounding)
 
-  if value.is_finite() and not encoded.has_overflowed {
-    stored = format.load(encoded.code)
-    code = format.without_sign(encoded.code)
+  if value.is_finite() and not stored.has_overflowed {
+    loaded = format.load(stored.code)
+    code = format.without_sign(stored.code)
     size = size_of(value) - format.offset_size()
-    sizes_are_in_order(value, stored)
+    sizes_are_in_order(value, loaded)
 
     // In range, the rounding chooses the neighbor on its own side.
     if not format.is_short_of_range(value) {
@@ -182,7 +182,7 @@ proof fn binary64_keeps_any(value: F64, tolerance: Tolerance, rounding: Round) {
   claim binary64.keeps(value, tolerance, rounding)
 
   code = binary64.store(value, rounding).code
-  stored = binary64.load(code)
+  loaded = binary64.load(code)
   if value.is_finite() {
     magnitude = magnitude_bits(value)
     pow2_is_shift(52)
@@ -205,8 +205,8 @@ proof fn binary64_keeps_any(value: F64, tolerance: Tolerance, rounding: Round) {
       binary64.without_sign(code),
       binary64.outcome_of(value, rounding),
     )
-    f64_size_rises(magnitude, magnitude_bits(stored))
-    prove identical(stored, value)
+    f64_size_rises(magnitude, magnitude_bits(loaded))
+    prove identical(loaded, value)
   }
 }
 

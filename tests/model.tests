@@ -1,4 +1,4 @@
-// A slow, plain account of formats in exact arithmetic, which shares no code with the package.
+// A slow, simple account of formats in exact arithmetic, which shares no code with the package.
 import anyfloat { Encoded, Format, Specials }
 import big { Integer }
 import sim

@@ -82,7 +82,6 @@ test "so does a value that overflows, if 0 is the largest" {
   expect no_infinity.encode(-infinity, each(Round.all)) == Encoded { code: 0, outcome: :overflowed }
 }
 
-// This is the open question in NOTES.md.
 test "-0.0 keeps its sign, so that its code survives decoding and encoding" {
   rounding = each(Round.all)
   expect plain_e4m3.decode(0x80).bits() == (-0.0).bits()
