@@ -91,13 +91,14 @@ fn offset_biases(shape: Shape, demand: Demand) -> (Int, Int) {
   start = demand.start else return (low, min(low, end))
   prove every format: Format {
     if format.has_offset() and format.starts_near(start) {
-      0 <= format.unit_scale() - scale_of(start.bits() % f64_sign) < f64_precision
+      0 <= format.unit_scale() - scale_of(f64_magnitude(start)) < f64_precision
     }
   } by {
     unit_is_among_53_bits(format, start)
   }
 
-  finest =
-    1074 + Int(shape.has_subnormals) - shape.fraction_bits - scale_of(start.bits() % f64_sign)
+  // With this bias, a unit is the last of those bits. Each lower bias doubles it.
+  last_bit = scale_of(f64_magnitude(start))
+  finest = unbiased_unit_scale(shape.fraction_bits, shape.has_subnormals) - last_bit
   (max(low, finest + 1 - f64_precision), min(end, finest + 1))
 }

@@ -18,6 +18,8 @@ const f64_nan: u64 = 0xfff << (f64_fraction_bits - 1)
 // The leading 1 that a normal F64 doesn't store. It's also one step of the exponent field.
 const f64_leading_one: u64 = 1 << f64_fraction_bits
 
+inline fn f64_magnitude(value: F64) -> u64 { value.bits() % f64_sign }
+
 // Returns the number that a code stands for, which is always exactly an F64.
 pub fn Format.decode(self, code: u64) -> F64 {
   require @has_code(code)

@@ -78,7 +78,7 @@ inline fn Format.store_from_zero(self, value: F64, rounding: Round) -> Stored {
   claim result.has_one_outcome()
 
   is_negative = value.bits() >= f64_sign
-  magnitude = value.bits() % f64_sign
+  magnitude = f64_magnitude(value)
   unsigned = @store_magnitude(magnitude, is_negative, rounding)
   if magnitude > f64_infinity { return Stored { code: @nan_code() } }
   if is_negative and not @is_signed { return Stored { code: 0, has_overflowed: magnitude > 0 } }
@@ -95,7 +95,7 @@ inline fn Format.store_from_offset(self, value: F64, rounding: Round) -> Stored 
   claim result.has_one_outcome()
 
   is_negative = value.bits() >= f64_sign
-  magnitude = value.bits() % f64_sign
+  magnitude = f64_magnitude(value)
   stored = @store_magnitude(@distance_from_offset(magnitude), is_negative, rounding)
   is_short = (is_negative != (@offset_units < 0)) | (magnitude < @offset_magnitude())
   proof {

@@ -71,17 +71,20 @@ pub fn Format.new(
   offset: F64 = 0.0,
   has_plain_zeros: Bool = false,
 ) -> Format fails Unsupported {
+  spec are_widths_supported = 1 <= exponent_bits <= 11 and 0 <= fraction_bits <= 52
+
+  // This doesn't call `standard_bias`, so that the claims check it.
+  spec asked_bias = bias else (1 << (exponent_bits - 1)) - 1
+
   claim (succeeds or fails :offset(_))
-    == (1 <= exponent_bits <= 11 and 0 <= fraction_bits <= 52 and {
-      chosen_bias = bias else (1 << (exponent_bits - 1)) - 1
-      -1023 <= chosen_bias <= 1023
-        and has_f64_exponents(exponent_bits, fraction_bits, chosen_bias, specials, has_subnormals)
-    })
+    == (are_widths_supported
+      and -1023 <= asked_bias <= 1023
+      and has_f64_exponents(exponent_bits, fraction_bits, asked_bias, specials, has_subnormals))
 
   claim if succeeds {
     result.exponent_bits == exponent_bits
       and result.fraction_bits == fraction_bits
-      and result.bias == (bias else (1 << (exponent_bits - 1)) - 1)
+      and result.bias == asked_bias
       and result.is_signed == is_signed
       and result.specials == specials
       and result.has_subnormals == has_subnormals
@@ -93,7 +96,7 @@ pub fn Format.new(
   claim every format: Format {
     if format.exponent_bits == exponent_bits
         and format.fraction_bits == fraction_bits
-        and format.bias == (bias else (1 << (exponent_bits - 1)) - 1)
+        and format.bias == asked_bias
         and format.is_signed == is_signed
         and format.specials == specials
         and format.has_subnormals == has_subnormals {
@@ -104,12 +107,7 @@ pub fn Format.new(
   // A failure names a number that's at fault.
   claim if fails :exponent_bits(n) { n == exponent_bits and not (1 <= n <= 11) }
   claim if fails :fraction_bits(n) { n == fraction_bits and not (0 <= n <= 52) }
-  claim if fails :bias(n) {
-    1 <= exponent_bits <= 11
-      and 0 <= fraction_bits <= 52
-      and n == (bias else (1 << (exponent_bits - 1)) - 1)
-  }
-
+  claim if fails :bias(n) { are_widths_supported and n == asked_bias }
   claim if fails :offset(x) { identical(x, offset) }
 
   exponent = ExponentBits.of(exponent_bits) else fail :exponent_bits(exponent_bits)

@@ -12,8 +12,11 @@ part of anyfloat
 // An F64 holds any whole number of steps that has up to this many bits.
 const f64_precision = 53
 
+// A step of this scale is 1.
+const scale_of_one = 1074
+
 // A step of this scale is 2^1024, which is just beyond an F64's range.
-const infinite_scale = 2098
+const infinite_scale = scale_of_one + max_exponent + 1
 
 type Scale = Int where 0 <= it <= infinite_scale
 
@@ -43,7 +46,12 @@ inline fn Format.offset_magnitude(self) -> u64 {
 inline fn Format.unit_scale(self) -> Scale {
   claim pow2(result) == @unit_size()
 
-  1074 + Int(@has_subnormals) - @bias - @fraction_bits
+  unbiased_unit_scale(@fraction_bits, @has_subnormals) - @bias
+}
+
+// Returns the scale that a unit has if the bias is 0. Any other bias is taken from it.
+inline fn unbiased_unit_scale(fraction_bits: FractionBits, has_subnormals: Bool) -> Int {
+  scale_of_one + Int(has_subnormals) - fraction_bits
 }
 
 // Returns the format with an offset that isn't 0, if it can have just that one.
@@ -71,7 +79,7 @@ fn Format.starting_near(self, offset: F64) -> Format? {
       and moved.runs_negative() == has_minus(offset)
   }
 
-  units = steps_in(offset.bits() % f64_sign, @unit_scale())
+  units = steps_in(f64_magnitude(offset), @unit_scale())
   span = steps_in(@magnitude_of(@largest_code()), @unit_scale())
   limit = u64(1) << min(f64_precision, infinite_scale - @unit_scale())
   proof {

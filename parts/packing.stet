@@ -131,6 +131,8 @@ pub fn Format.pack(self, values: [F64], rounding: Round = :half_even) -> (Packed
   (Packed { format: self, count: values.size, bytes: writer.finish() }, report)
 }
 
+// Encodes a block, and adds its outcomes to the report. Each of the report's counts is a Size, and
+// the `require` on their total is what shows that none outgrows that.
 simd fn Format.store_block(
   self,
   values: [F64],
@@ -139,7 +141,7 @@ simd fn Format.store_block(
   edit report: Report,
 ) {
   require codes.size == values.size
-  require report.total() + values.size <= 1 << 56
+  require report.total() + values.size <= Size.largest()
   claim report.total() == (old report).total() + values.size
 
   // The arms are alike on purpose, as parts/offsets.stet explains. Plain zeros get one likewise.
@@ -161,7 +163,7 @@ inline fn Format.store_each(
   edit report: Report,
 ) {
   require codes.size == values.size
-  require report.total() + values.size <= 1 << 56
+  require report.total() + values.size <= Size.largest()
   claim report.total() == (old report).total() + values.size
   claim every i, value in values { codes[i] == @store(value, rounding).code }
   claim every outcome: Outcome {

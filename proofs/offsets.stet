@@ -222,7 +222,7 @@ proof fn rounding_down_is_unique(size: Int, units: Int, unit: Int) {
 
 // An offset's unit is the place of one of the 53 bits of the F64 that it's rounded from.
 proof fn unit_is_among_53_bits(format: Format, start: F64) {
-  spec scale = scale_of(start.bits() % f64_sign)
+  spec scale = scale_of(f64_magnitude(start))
 
   claim if format.has_offset() and format.starts_near(start) {
     scale <= format.unit_scale() < scale + 53
