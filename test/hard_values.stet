@@ -2,21 +2,12 @@
 // loops, in every rounding and every kind of format. Tests only run those loops a lane at a time.
 import anyfloat { Format, Report, Specials, Tolerance }
 import random
+import ./helpers/checks { Mismatch, verify }
 
 const infinity = F64.infinity()
 
 // Several blocks, and then a part of a vector.
 const count = 1003
-
-type Mismatch { what: Text }
-
-Mismatch is Shown {
-  fn text(self) -> Text { @what }
-}
-
-fn demand(is_right: Bool, what: Str) {
-  if not is_right { fail Mismatch { what } }
-}
 
 // Returns every combination of options, at the standard bias and at both ends of an F64's range.
 fn formats_of(exponent_bits: Int, fraction_bits: Int) -> List<Format> {
@@ -105,7 +96,7 @@ fn check_packing(format: Format, values: [F64], rounding: Round) -> Report {
   }
 
   (packed, report) = format.pack(values, rounding)
-  demand(packed.bytes == bytes, "the bytes are wrong")
+  verify(packed.bytes == bytes, "the bytes are wrong")
   expected = Report {
     exact: encoded.count(one => one.outcome is :exact),
     rounded: encoded.count(one => one.outcome is :rounded),
@@ -113,9 +104,9 @@ fn check_packing(format: Format, values: [F64], rounding: Round) -> Report {
     overflowed: encoded.count(one => one.outcome is :overflowed),
   }
 
-  demand(report == expected, "the report is {report}, not {expected}")
+  verify(report == expected, "the report is {report}, not {expected}")
   stored = encoded.map(one => format.decode(one.code).bits())
-  demand(packed.unpack().map(x => x.bits()) == stored, "unpacking is wrong")
+  verify(packed.unpack().map(x => x.bits()) == stored, "unpacking is wrong")
   report
 }
 
@@ -138,7 +129,7 @@ fn check_meeting(format: Format, values: [F64], tolerance: Tolerance, rounding: 
     is_kept = (format.has_nan() or not value.is_nan())
       and tolerance.allows(value, format.round(value, rounding))
       and (value.is_nan() or is_on_side(value, format.round(value, rounding), rounding))
-    demand(format.meets(among_kept, tolerance, rounding) == is_kept, "meets is wrong about {value}")
+    verify(format.meets(among_kept, tolerance, rounding) == is_kept, "meets is wrong about {value}")
   }
 }
 
@@ -146,19 +137,19 @@ fn check_refusal(format: Format, take values: List<F64>, at: Int, rounding: Roun
   values[at] = F64.nan()
   values[count - 1] = F64.nan()
   _ = format.pack(values, rounding) catch e {
-    demand(e.index == at, "the first NaN is at {at}, not {e.index}")
+    verify(e.index == at, "the first NaN is at {at}, not {e.index}")
     return
   }
 
-  demand(false, "a NaN wasn't refused")
+  verify(false, "a NaN wasn't refused")
 }
 
 fn check_proposal(format: Format, values: [F64], rounding: Round) {
   stored = format.pack(values, rounding).0.unpack()
   may_use_offset = format.offset() != 0.0
   proposed = anyfloat.propose(stored, Tolerance {}, rounding, may_use_offset)
-  demand(proposed.width() <= format.width(), "its own values got {proposed}")
-  demand(
+  verify(proposed.width() <= format.width(), "its own values got {proposed}")
+  verify(
     proposed.pack(stored, rounding).1 == Report { exact: stored.size },
     "{proposed} isn't exact",
   )
@@ -177,11 +168,11 @@ fn check(format: Format, rounding: Round, edit rng: random.Rng) -> Report {
 fn check_against_processor(edit rng: random.Rng) {
   values = hard_values(anyfloat.binary32, edit rng)
   (packed, _) = anyfloat.binary32.pack(values)
-  demand(
+  verify(
     packed.bytes == values.flat_map(x => F32(x).bits().le_bytes()),
     "binary32 isn't packed as an F32",
   )
-  demand(
+  verify(
     packed.unpack().map(x => x.bits()) == values.map(x => F64(F32(x)).bits()),
     "binary32 isn't unpacked as an F32",
   )
@@ -205,19 +196,19 @@ fn main() {
   ].flat_map(((exponent_bits, fraction_bits)) => formats_of(exponent_bits, fraction_bits))
   plain = from_zero.filter(format => format.is_signed).map(format => format.with_plain_zeros())
   formats = from_zero + plain + (from_zero + formats_of(1, 51)).flat_map(with_offsets)
-  demand(plain.size > 150, "few formats have plain zeros")
-  demand(formats.count(format => format.offset() != 0.0) > 300, "few formats have an offset")
+  verify(plain.size > 150, "few formats have plain zeros")
+  verify(formats.count(format => format.offset() != 0.0) > 300, "few formats have an offset")
   for rounding in Round.all {
     reports = formats.map(format => check(format, rounding, edit rng) catch Mismatch(e) {
       fail Mismatch { what: "{format}, {rounding}: {e}" }
     })
 
     // Otherwise the data has stopped being hard.
-    demand(
+    verify(
       reports.any(report => report.rounded > 0 and report.overflowed > 0),
       "nothing overflowed",
     )
-    demand(rounding is :up or reports.any(report => report.vanished > 0), "nothing vanished")
+    verify(rounding is :up or reports.any(report => report.vanished > 0), "nothing vanished")
   }
 
   Console.print("{formats.size} formats agree in every rounding")

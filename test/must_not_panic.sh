@@ -14,7 +14,8 @@ expect_released() {
   printf 'must not panic\nimport local/anyfloat\n\nfn main() { Console.print("{%s}") }\n' "$1" \
     >src/main.stet
   stet release
-  test "$(out/main)" = "$2"
+  printed=$(out/main)
+  test "$printed" = "$2" || { echo "$1 is $printed, and should be $2" >&2; exit 1; }
 }
 
 expect_released 'anyfloat.e4m3.pack([1.5]).1' '1 exact, 0 rounded, 0 vanished, 0 overflowed'

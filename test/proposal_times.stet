@@ -2,14 +2,9 @@
 // margins are so wide that they say little about which biases are worth trying.
 import anyfloat { Format, Tolerance }
 import random
+import ./helpers/checks { verify }
 
 const infinity = F64.infinity()
-
-type Miss { what: Text }
-
-Miss is Shown {
-  fn text(self) -> Text { @what }
-}
 
 fn propose_in_time(
   values: [F64],
@@ -20,8 +15,9 @@ fn propose_in_time(
   start = Clock.monotonic()
   format = anyfloat.propose(values, tolerance, rounding, may_use_offset)
   took = Clock.monotonic() - start
-  if took < if values.size < 10_000_000 { 1s } else { 3s } { return format }
-  fail Miss { what: "{format} took {took} for {values.size} values, {tolerance}, {rounding}" }
+  limit = if values.size < 10_000_000 { 1s } else { 3s }
+  verify(took < limit, "{format} took {took} for {values.size} values, {tolerance}, {rounding}")
+  format
 }
 
 // Returns 1, 2, 4 and so on, to the largest F64 and then infinity.
@@ -36,7 +32,7 @@ fn growth(count: Size) -> List<F64> {
 
 fn check_format(values: [F64], tolerance: Tolerance, rounding: Round, expected: Str) {
   format = propose_in_time(values, tolerance, rounding)
-  if "{format}" != expected { fail Miss { what: "{format} should be {expected}" } }
+  verify("{format}" == expected, "{format} should be {expected}")
 }
 
 fn check_known_formats() {
