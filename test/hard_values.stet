@@ -2,7 +2,7 @@
 // loops, in every rounding and every kind of format. Tests only run those loops a lane at a time.
 import anyfloat { Format, Report, Specials, Tolerance }
 import random
-import ./helpers/checks { Mismatch, verify }
+import ./helpers/checks { Mismatch, check_packing, verify }
 
 const infinity = F64.infinity()
 
@@ -84,30 +84,6 @@ fn hard_values(format: Format, edit rng: random.Rng) -> List<F64> {
   List
     .filled_by(count, _ => hard_value(format, edit rng))
     .map(value => if value.is_nan() and not format.has_nan() { infinity } else { value })
-}
-
-// The vector loops have to agree with the code for one value.
-fn check_packing(format: Format, values: [F64], rounding: Round) -> Report {
-  encoded = values.map(value => format.encode(value, rounding))
-  width = format.width()
-  var bytes = List.filled((values.size * width + 7) / 8, u8(0))
-  for bit in 0..values.size * width {
-    bytes[bit / 8] |= u8((encoded[bit / width].code >> (bit % width)) & 1) << (bit % 8)
-  }
-
-  (packed, report) = format.pack(values, rounding)
-  verify(packed.bytes == bytes, "the bytes are wrong")
-  expected = Report {
-    exact: encoded.count(one => one.outcome is :exact),
-    rounded: encoded.count(one => one.outcome is :rounded),
-    vanished: encoded.count(one => one.outcome is :vanished),
-    overflowed: encoded.count(one => one.outcome is :overflowed),
-  }
-
-  verify(report == expected, "the report is {report}, not {expected}")
-  stored = encoded.map(one => format.decode(one.code).bits())
-  verify(packed.unpack().map(x => x.bits()) == stored, "unpacking is wrong")
-  report
 }
 
 fn is_on_side(value: F64, stored: F64, rounding: Round) -> Bool {

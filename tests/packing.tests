@@ -1,4 +1,5 @@
 import anyfloat { Format, Packed, Report, e2m1 }
+import ../test/helpers/checks { check_packing }
 import ./model
 
 test "the layout, worked by hand" {
@@ -62,51 +63,23 @@ test "the padding of bytes that are taken back isn't looked at" {
   expect packed.unpack() == [1.0, -3.0, 0.5] and packed.get(2) == 0.5 and packed.get(3) is none
 }
 
-// A round trip would still pass if pack and unpack shared a mistake, so this follows the layout one
-// bit at a time.
-fn expect_plain_packing(format: Format, values: [F64], rounding: Round) {
-  encoded = values.map(value => format.encode(value, rounding))
-  width = format.width()
-  var bytes = List.filled((values.size * width + 7) / 8, u8(0))
-  for bit in 0..values.size * width {
-    bytes[bit / 8] |= u8((encoded[bit / width].code >> (bit % width)) & 1) << (bit % 8)
-  }
-
-  (packed, report) = format.pack(values, rounding)
-  expect packed.bytes == bytes
-  expect packed.unpack().map(x => x.bits()) == values.map(x => format.round(x, rounding).bits())
-  expect report == Report {
-    exact: encoded.count(one => one.outcome is :exact),
-    rounded: encoded.count(one => one.outcome is :rounded),
-    vanished: encoded.count(one => one.outcome is :vanished),
-    overflowed: encoded.count(one => one.outcome is :overflowed),
+test "packing in any format, with or without an offset, matches a bit-by-bit packer" (
+  rounding: Round,
+  count: u8,
+  others: List<F64>,
+) {
+  for format in [model.any_format(), model.any_format_with_offset()] {
+    hard = List.filled_by(count % 40, _ => model.any_value(format))
+    values = hard + others.filter(x => format.has_nan() or not x.is_nan())
+    expect check_packing(format, values, rounding) succeeds
   }
 }
 
-test "any format matches a plain packer" (rounding: Round, count: u8, others: List<F64>) {
-  format = model.any_format()
-  hard = List.filled_by(count % 40, _ => model.any_value(format))
-  expect_plain_packing(
-    format,
-    hard + others.filter(x => format.has_nan() or not x.is_nan()),
-    rounding,
-  )
-}
-
-test "so does one with an offset" (rounding: Round, count: u8, others: List<F64>) {
-  format = model.any_format_with_offset()
-  hard = List.filled_by(count % 40, _ => model.any_value(format))
-  expect_plain_packing(
-    format,
-    hard + others.filter(x => format.has_nan() or not x.is_nan()),
-    rounding,
-  )
-}
-
-test "every width matches a plain packer, on a long array" {
+test "packing a long array, at every width, matches a bit-by-bit packer" {
   width = each(1..=64)
   is_signed = width % 2 == 0
   exponent_bits = max(width - 52 - Int(is_signed), min(width - Int(is_signed), 3))
   format = Format(exponent_bits, width - Int(is_signed) - exponent_bits, is_signed: is_signed)
-  expect_plain_packing(format, List.filled_by(500 + width, i => F64(i).tan()), :half_even)
+  values = List.filled_by(500 + width, i => F64(i).tan())
+  expect check_packing(format, values, :half_even) succeeds
 }
