@@ -2,7 +2,7 @@
 // loops, in every rounding and every kind of format. Tests only run those loops a lane at a time.
 import anyfloat { Format, Report, Specials, Tolerance }
 import random
-import ./helpers/checks { Mismatch, check_packing, verify }
+import ./helpers/checks { Mismatch, check_packing, should_meet, verify }
 
 const infinity = F64.infinity()
 
@@ -86,25 +86,13 @@ fn hard_values(format: Format, edit rng: random.Rng) -> List<F64> {
     .map(value => if value.is_nan() and not format.has_nan() { infinity } else { value })
 }
 
-fn is_on_side(value: F64, stored: F64, rounding: Round) -> Bool {
-  match rounding {
-    :floor => stored <= value
-    :ceiling => stored >= value
-    :down => min(value, 0.0) <= stored <= max(value, 0.0)
-    :up => value == 0.0 or if value > 0.0 { stored >= value } else { stored <= value }
-    :half_even | :half_up | :half_down => true
-  }
-}
-
 // Puts each value among copies of the offset, which the format keeps, so that it alone decides.
 // They take turns in each lane.
 fn check_meeting(format: Format, values: [F64], tolerance: Tolerance, rounding: Round) {
   for i, value in values {
     var among_kept = [format.offset(); 71]
     among_kept[i % among_kept.size] = value
-    is_kept = (format.has_nan() or not value.is_nan())
-      and tolerance.allows(value, format.round(value, rounding))
-      and (value.is_nan() or is_on_side(value, format.round(value, rounding), rounding))
+    is_kept = should_meet(format, value, tolerance, rounding)
     verify(format.meets(among_kept, tolerance, rounding) == is_kept, "meets is wrong about {value}")
   }
 }

@@ -117,17 +117,6 @@ fn encode_with_sign(format: Format, x: F64, rounding: Round) -> Encoded {
   }
 }
 
-// Returns whether a number came back on the rounding's side.
-pub fn is_on_side(x: F64, stored: F64, rounding: Round) -> Bool {
-  match rounding {
-    :floor => stored <= x
-    :ceiling => stored >= x
-    :down => min(x, 0.0) <= stored <= max(x, 0.0)
-    :up => x == 0.0 or if x > 0.0 { stored >= x } else { stored <= x }
-    :half_even | :half_up | :half_down => true
-  }
-}
-
 // Returns every supported format of a width that has one of these biases.
 pub fn formats_of(width: Int, biases: [Int]) -> List<Format> {
   var formats = List<Format>()

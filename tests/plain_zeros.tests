@@ -1,5 +1,6 @@
 // Formats that store a zero without a sign.
 import anyfloat { Encoded, Format, Packed, Report, Tolerance, e2m1, e4m3, propose }
+import ../test/helpers/checks { should_meet }
 import ./model
 
 const infinity = F64.infinity()
@@ -129,8 +130,6 @@ test "they change no report, and no tolerance that's met" (rounding: Round, marg
   tolerance = Tolerance { relative: F64(margin % 4) / 2.0 }
   for x in values {
     expect plain.meets([x], tolerance, rounding) == format.meets([x], tolerance, rounding)
-    stored = plain.round(x, rounding)
-    expect plain.meets([x], tolerance, rounding)
-      == (tolerance.allows(x, stored) and model.is_on_side(x, stored, rounding))
+    expect plain.meets([x], tolerance, rounding) == should_meet(plain, x, tolerance, rounding)
   }
 }

@@ -1,5 +1,6 @@
 import anyfloat { Format, Tolerance, e2m1, e4m3, propose }
 import sim
+import ../test/helpers/checks { is_on_side }
 import ./model
 
 const infinity = F64.infinity()
@@ -127,7 +128,7 @@ test "a proposal meets the tolerance, and no narrower format does" (
   stored = format.pack(values, rounding).0.unpack()
   for i, value in values {
     expect (stored[i] - value).abs() <= max(tolerance.absolute, tolerance.relative * value.abs())
-    expect model.is_on_side(value, stored[i], rounding)
+    expect is_on_side(value, stored[i], rounding)
   }
 
   biases = List.filled_by(2049, i => i - 1024)

@@ -1,6 +1,7 @@
 // Under a rounding that has a direction, a tolerance is only met on that side of each value.
 import anyfloat { Format, Tolerance, e2m1, propose }
 import sim
+import ../test/helpers/checks { should_meet }
 import ./model
 
 fn expect_proposal(
@@ -128,8 +129,6 @@ test "any format meets a tolerance just when a value is within it and on the rou
   }
 
   for x in List.filled_by(8, _ => model.any_value(format)) + [0.0, -0.0] {
-    stored = format.round(x, rounding)
-    expect format.meets([x], tolerance, rounding)
-      == (tolerance.allows(x, stored) and model.is_on_side(x, stored, rounding))
+    expect format.meets([x], tolerance, rounding) == should_meet(format, x, tolerance, rounding)
   }
 }
