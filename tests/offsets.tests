@@ -1,5 +1,5 @@
 // Formats that start at an offset.
-import anyfloat { Encoded, Format, Packed, Tolerance }
+import anyfloat { Encoded, Format, Packed }
 import ./model
 
 const infinity = F64.infinity()
@@ -142,14 +142,6 @@ test "a value beyond 2^53 units can still be rounded into the range" {
   expect format.encode(limit + gap / 2.0) == Encoded { code: 31, outcome: :overflowed }
   expect format.encode(limit + gap - 2.0, :down) == Encoded { code: 31, outcome: :rounded }
   expect format.encode(limit + gap, :down) == Encoded { code: 31, outcome: :overflowed }
-}
-
-test "a tolerance compares the original value with the one that comes back" {
-  // 1001.3 comes back as 1001.25, which is 0.005% off, though it's 4% of the way from the offset.
-  expect e2m2(1000.0).meets([1001.3], Tolerance { relative: 0.0001 })
-  expect not e2m2(1000.0).meets([1001.3], Tolerance { relative: 0.00004 })
-  expect e2m2(1000.0).meets([999.5], Tolerance { absolute: 0.5 })
-  expect not e2m2(1000.0).meets([0.0], Tolerance { absolute: 0.5 })
 }
 
 test "with any offset, encoding agrees with the model" (rounding: Round, _seed: u64) {

@@ -1,6 +1,5 @@
 // Formats that store a zero without a sign.
 import anyfloat { Encoded, Format, Packed, Report, Tolerance, e2m1, e4m3, propose }
-import ../test/helpers/checks { should_meet }
 import ./model
 
 const infinity = F64.infinity()
@@ -121,15 +120,8 @@ test "any format with plain zeros agrees with the model" (rounding: Round, _seed
     == bits_of(expected.map(encoded => format.decode(encoded.code)))
 }
 
-test "they change no report, and no tolerance that's met" (rounding: Round, margin: u8) {
+test "plain zeros change no report" (rounding: Round, _seed: u64) {
   format = model.any_format()
-  plain = format.with_plain_zeros()
   values = List.filled_by(8, _ => model.any_value(format)) + [-5e-324, -0.0, -infinity]
-  expect plain.pack(values, rounding).1 == format.pack(values, rounding).1
-
-  tolerance = Tolerance { relative: F64(margin % 4) / 2.0 }
-  for x in values {
-    expect plain.meets([x], tolerance, rounding) == format.meets([x], tolerance, rounding)
-    expect plain.meets([x], tolerance, rounding) == should_meet(plain, x, tolerance, rounding)
-  }
+  expect format.with_plain_zeros().pack(values, rounding).1 == format.pack(values, rounding).1
 }

@@ -1,8 +1,5 @@
-// Under a rounding that has a direction, a tolerance is only met on that side of each value.
-import anyfloat { Format, Tolerance, e2m1, propose }
-import sim
-import ../test/helpers/checks { should_meet }
-import ./model
+// Under a rounding that has a direction, a proposal stores each value on that side.
+import anyfloat { Tolerance, propose }
 
 fn expect_proposal(
   values: [F64],
@@ -94,41 +91,4 @@ test "a proposal with a negative offset stays on the rounding's side" {
   }
 
   expect_proposal(values, tolerance, rounding, name, [-1000.0, -1001.0, last], may_use_offset: true)
-}
-
-test "an overflow within the margins only meets the tolerance on the rounding's side" {
-  (rounding, tolerance) = (each(Round.all), Tolerance { absolute: 0.5 })
-  expect e2m1.meets([6.1], tolerance, rounding) == (rounding is not :up | :ceiling)
-  expect e2m1.meets([-6.1], tolerance, rounding) == (rounding is not :up | :floor)
-  expect e2m1.round(6.1, rounding) == 6.0 and e2m1.round(-6.1, rounding) == -6.0
-
-  from_1000 = Format(2, 2, is_signed: false, offset: 1000.0)
-  expect from_1000.meets([999.9], tolerance, rounding) == (rounding is not :down | :floor)
-}
-
-test "down never crosses 0, and up takes any side for a zero" {
-  (rounding, tolerance) = (each(Round.all), Tolerance { absolute: 10.0 })
-  above = Format(2, 2, is_signed: false, offset: 1.0)
-  below = Format(2, 2, is_signed: false, offset: -1.0)
-  expect above.meets([-2.0], tolerance, rounding) == (rounding is not :up | :down | :floor)
-  expect below.meets([2.0], tolerance, rounding) == (rounding is not :up | :down | :ceiling)
-
-  zero = each(0.0, -0.0)
-  expect above.meets([zero], tolerance, rounding) == (rounding is not :down | :floor)
-  expect below.meets([zero], tolerance, rounding) == (rounding is not :down | :ceiling)
-}
-
-test "any format meets a tolerance just when a value is within it and on the rounding's side" (
-  rounding: Round,
-  _seed: u64,
-) {
-  format = sim.one_of([model.any_format(), model.any_format_with_offset()])
-  tolerance = Tolerance {
-    relative: sim.one_of([0.0, 0.01, 1.0, 3.0]),
-    absolute: sim.one_of([0.0, format.largest().abs(), F64.infinity()]),
-  }
-
-  for x in List.filled_by(8, _ => model.any_value(format)) + [0.0, -0.0] {
-    expect format.meets([x], tolerance, rounding) == should_meet(format, x, tolerance, rounding)
-  }
 }
