@@ -8,7 +8,7 @@ fn rounded_each(values: [F64], rounding: Round) -> List<F64> {
   values.map(value => e2m1.round(value, rounding))
 }
 
-test "each rounding, worked by hand" {
+test "each rounding gives the values worked by hand" {
   // The format's values here are 2, 3, 4 and 6, and the codes of 2 and 4 are even.
   values = [2.4, 2.5, 2.6, 3.5, -2.4, -2.5, -3.5]
   expect rounded_each(values, :half_even) == [2.0, 2.0, 3.0, 4.0, -2.0, -2.0, -4.0]
@@ -54,7 +54,7 @@ test "a negative value is outside an unsigned format's range" {
   expect format.encode(-0.0) == Encoded { code: 0, outcome: :exact }
 }
 
-test "a NaN is kept or refused" {
+test "a NaN is encoded if the format has one, and otherwise refused" {
   expect binary16.encode(F64.nan()) == Encoded { code: 0x7e00, outcome: :exact }
   expect e4m3.encode(F64.nan()).code == 0x7f
   expect e2m1.encode(F64.nan()) fails anyfloat.NoNan {}
@@ -69,7 +69,7 @@ test "a NaN loses its sign and payload" {
   expect e4m3.encode(nan).code == 0x7f
 }
 
-test "the standard formats agree with the processor and the standard library" (_seed: u64) {
+test "the standard formats encode as the processor and the standard library do" (_seed: u64) {
   x = model.any_value(binary16)
   expect binary16.encode(x).code == F16.from_f64(x).bits()
   y = model.any_value(anyfloat.bfloat16)
@@ -79,7 +79,7 @@ test "the standard formats agree with the processor and the standard library" (_
   expect anyfloat.binary64.encode(z) == Encoded { code: z.bits(), outcome: :exact }
 }
 
-test "any format agrees with the model" (rounding: Round, _seed: u64) {
+test "encoding in any format agrees with the model" (rounding: Round, _seed: u64) {
   format = model.any_format()
   x = model.any_value(format)
   expect format.encode(x, rounding) == model.encode(format, x, rounding)

@@ -6,7 +6,7 @@ test "a format is like IEEE 754's unless it says otherwise" {
   expect Format(11, 52).width() == 64
 }
 
-test "every choice is kept" {
+test "a format keeps every option that it's given" {
   format = Format(3, 2, bias: -4, is_signed: false, specials: :finite, has_subnormals: false)
   expect "{format}" == "unsigned e3m2, bias -4, finite only, no subnormals"
   expect format.width() == 5

@@ -90,7 +90,7 @@ test "with any offset, decoding agrees with the model" (_seed: u64) {
   expect model.exact(format.decode(code)) == model.value_from_offset(format, code)
 }
 
-test "packing from an offset, worked by hand" {
+test "packing from an offset gives the bytes and the report worked by hand" {
   format = e2m2(1000.0)
   (packed, report) = format.pack([1000.0, 1000.1, 1001.3, 1003.75, 999.99, F64.nan()])
   expect packed.bytes == [0x00, 0xc5, 0xe0]

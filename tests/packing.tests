@@ -2,7 +2,7 @@ import anyfloat { Format, Packed, Report, e2m1 }
 import ../test/helpers/checks { check_packing }
 import ./model
 
-test "the layout, worked by hand" {
+test "packing lays out the bits as worked by hand" {
   // The codes are 0_01_10, 1_10_01 and 0_00_01.
   (packed, _) = Format(2, 2).pack([1.5, -2.5, 0.25])
   expect packed.bytes == [0b001_00110, 0b0_00001_11]
@@ -37,7 +37,7 @@ test "a report's total adds up all four outcomes" {
   expect report.total() == 4
 }
 
-test "a NaN is kept, or refused by its index" {
+test "pack keeps a NaN, or refuses it by its index" {
   at = each(0, 1, 255, 256, 700)
   values = List.filled_by(702, index => if index >= at { F64.nan() } else { 1.0 })
   expect e2m1.pack(values) fails anyfloat.NanAt { index: at }

@@ -14,14 +14,14 @@ test "plain zeros can be read back, and are printed last" {
   expect not e4m3.has_plain_zeros and not Format(4, 3).has_plain_zeros
 }
 
-test "they make a signed format unequal, however they're asked for" {
+test "plain zeros make a signed format unequal, however they're asked for" {
   by_hand = Format(4, 3, specials: :nan_only, has_plain_zeros: true)
   expect plain_e4m3 != e4m3 and plain_e4m3 == by_hand
   expect plain_e4m3.with_plain_zeros() == plain_e4m3
   expect Set.of([e4m3, plain_e4m3, by_hand]).size == 2
 }
 
-test "an unsigned format stays as it is" {
+test "asking for plain zeros leaves an unsigned format as it is" {
   (offset, ending) = each((0.0, ""), (-1000.0, ", offset -1000"))
   format = Format(2, 2, is_signed: false, offset: offset)
   by_hand = Format(2, 2, is_signed: false, offset: offset, has_plain_zeros: true)
@@ -31,11 +31,11 @@ test "an unsigned format stays as it is" {
   }
 }
 
-test "they don't get a signed format an offset" {
+test "a signed format with plain zeros is still refused an offset" {
   expect Format(2, 2, offset: 1000.0, has_plain_zeros: true) fails :offset(_)
 }
 
-test "a value that vanishes is packed as all zeros, and the report is the same" {
+test "with plain zeros, a value that vanishes is packed as all zeros, and the report is the same" {
   values = [-0.0001, 0.0001, 0.0, -1.0, -0.002, F64.nan()]
   (packed, report) = plain_e4m3.pack(values)
   expect packed.bytes == [0x00, 0x00, 0x00, 0xb8, 0x81, 0x7f]
@@ -46,7 +46,7 @@ test "a value that vanishes is packed as all zeros, and the report is the same" 
   expect signed.bytes == [0x80, 0x00, 0x00, 0xb8, 0x81, 0x7f] and signed_report == report
 }
 
-test "that goes for a single value, in each rounding that makes it vanish" {
+test "with plain zeros, one value is encoded as all zeros in each rounding that makes it vanish" {
   rounding = each(Round.all)
   (rounded, vanished) =
     (Encoded { code: 0x81, outcome: :rounded }, Encoded { code: 0, outcome: :vanished })
@@ -58,7 +58,7 @@ test "that goes for a single value, in each rounding that makes it vanish" {
     == if rounding is :floor | :up { (-0.001953125).bits() } else { 0 }
 }
 
-test "codes that share a byte lose their signs too" {
+test "with plain zeros, values that vanish lose their signs where codes share a byte" {
   values = [-0.2, -0.25, -0.3, 0.2, -7.0, -infinity]
   (packed, report) = e2m1.with_plain_zeros().pack(values)
   expect packed.bytes == [0x00, 0x09, 0xff]
@@ -66,13 +66,13 @@ test "codes that share a byte lose their signs too" {
   expect e2m1.pack(values).0.bytes == [0x88, 0x09, 0xff]
 }
 
-test "without subnormals, so does a value in the gap below the smallest" {
+test "with plain zeros and no subnormals, a value that vanishes in the gap loses its sign" {
   format = Format(2, 1, bias: 1, has_subnormals: false, has_plain_zeros: true)
   expect format.encode(-0.375).code == 0
   expect format.encode(-0.376).code == 9 and format.decode(9) == -0.75
 }
 
-test "so does a value that overflows, if 0 is the largest" {
+test "with plain zeros, a value that overflows to a largest value of 0 loses its sign" {
   format = Format(1, 0, bias: 0, has_plain_zeros: true)
   expect format.encode(-5.0, :down) == Encoded { code: 0, outcome: :overflowed }
   expect format.encode(-5.0) == Encoded { code: 3, outcome: :overflowed }
@@ -82,7 +82,7 @@ test "so does a value that overflows, if 0 is the largest" {
   expect no_infinity.encode(-infinity, each(Round.all)) == Encoded { code: 0, outcome: :overflowed }
 }
 
-test "-0.0 keeps its sign, so that its code survives decoding and encoding" {
+test "with plain zeros, -0.0 keeps its sign, so that its code survives decoding and encoding" {
   rounding = each(Round.all)
   expect plain_e4m3.decode(0x80).bits() == (-0.0).bits()
   expect plain_e4m3.encode(-0.0, rounding) == Encoded { code: 0x80, outcome: :exact }

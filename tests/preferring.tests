@@ -28,7 +28,7 @@ fn unsigned(
   )
 }
 
-test "fewer exponent bits matter more than the specials" {
+test "a proposal prefers fewer exponent bits to better specials" {
   expect_preferred(
     [1.0, 2.0],
     Tolerance {},
@@ -37,7 +37,7 @@ test "fewer exponent bits matter more than the specials" {
   )
 }
 
-test "IEEE specials come first, then NaN only, and then none" {
+test "a proposal prefers IEEE specials, then NaN only, and then none" {
   expect_preferred(
     [0.0],
     Tolerance {},
@@ -52,12 +52,12 @@ test "IEEE specials come first, then NaN only, and then none" {
   )
 }
 
-test "the specials matter more than subnormals" {
+test "a proposal prefers better specials to subnormals" {
   chosen = unsigned(1, 1, 0, :ieee, has_subnormals: false)
   expect_preferred([1.5], Tolerance {}, chosen, rival: unsigned(1, 1, 1, :finite))
 }
 
-test "subnormals matter more than the standard bias" {
+test "a proposal prefers subnormals to the standard bias" {
   rival = unsigned(1, 1, 0, :ieee, has_subnormals: false)
   expect_preferred([1.6, infinity], Tolerance { relative: 0.3 }, unsigned(1, 1, -1, :ieee), rival)
 }

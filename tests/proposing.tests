@@ -9,7 +9,7 @@ test "a format's own values bring back that format" {
   expect propose(values, Tolerance {}) == e2m1
 }
 
-test "bytes need 8 bits and no sign" {
+test "a proposal for 0 to 255 has 8 bits and no sign" {
   format = propose(List.filled_by(256, n => F64(n)), Tolerance {})
   expect "{format}" == "unsigned e1m7, bias -6, finite only, subnormals"
 }
@@ -38,7 +38,7 @@ test "a lone special gets the fewest bits that have a code for it" {
   expect "{propose([value], Tolerance {}, may_use_offset: each(false, true))}" == name
 }
 
-test "the rounding matters" {
+test "a proposal can need another bit under a rounding that has a direction" {
   values = List.filled_by(90, n => 1.0 + F64(n) / 100.0)
   tolerance = Tolerance { absolute: 0.07 }
 
@@ -73,7 +73,7 @@ test "a proposal meets the tolerance, and no narrower format does" (
   }
 }
 
-test "the ends of an F64's range are within reach" {
+test "a proposal can reach the ends of an F64's range" {
   expect propose([F64.max_value(), 5e-324, -1.0], Tolerance {}) == anyfloat.binary64
   expect "{propose([5e-324], Tolerance {})}"
     == "unsigned e1m52, bias 1023, IEEE specials, subnormals"

@@ -16,7 +16,7 @@ test "timestamps only pay for how they differ" {
     == "unsigned e1m7, bias -6, finite only, subnormals, offset 1800000000"
 }
 
-test "a lone value takes one bit" {
+test "with an offset, a lone value takes one bit" {
   expect "{from_offset([1000.25])}"
     == "unsigned e1m0, bias 3, IEEE specials, subnormals, offset 1000.25"
   value = each(0.1, -0.1, F64.max_value(), F64.min_value(), (3.0).ldexp(-1022))
@@ -33,7 +33,7 @@ test "values below 0 get a negative offset, and no sign" {
     == "[-74.0059814453125, -73.9857177734375, -73.968017578125, -74.0445556640625, NaN]"
 }
 
-test "a relative margin is a share of the original value" {
+test "with an offset, a proposal's relative margin is a share of the original value" {
   values = List.filled_by(101, i => 1000.0 + F64(i))
   tolerance = Tolerance { relative: 0.01 }
   expect propose(values, tolerance).width() == 7

@@ -14,7 +14,7 @@ test "the example in README.md gives what its comments say" {
   }
 }
 
-test "so does its example of offsets" {
+test "README.md's example of offsets gives what its comments say" {
   times = List.filled_by(256, i => 1.8e9 + F64(i))
   expect anyfloat.propose(times, Tolerance {}).width() == 31
   format = anyfloat.propose(times, Tolerance {}, may_use_offset: true)
@@ -24,7 +24,7 @@ test "so does its example of offsets" {
   expect "{by_hand.round(-1001.1, :floor)}" == "-1001.25"
 }
 
-test "so does its example of plain zeros, and its advice on -0.0 works" {
+test "README.md's example of plain zeros gives what its comments say, and its advice on -0.0 works" {
   format = anyfloat.e4m3.with_plain_zeros()
   expect "{format}" == "signed e4m3, bias 7, NaN only, subnormals, plain zeros"
   values = [-0.0001, 0.0001, -1.0]

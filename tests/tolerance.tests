@@ -57,7 +57,7 @@ test "a relative margin agrees with exact arithmetic, to within a last digit" (_
     near_edge = (stored / x - 1.0).abs() * (1.0 + (sim.one_of([1.0, -1.0])).ldexp(-Sim.below(54)))
     relative = sim.one_of([near_edge, any_number().abs(), F64(Sim.below(40)) / 10.0])
 
-    // NOTES.md says that a margin is coarser than this below 1e-308.
+    // README.md says that a margin is coarser than this below 1e-308.
     if not relative.is_finite() or relative * x.abs() < F64.smallest_normal() { continue }
     error = model.exact(stored).sub(model.exact(x)).abs().mul(model.exact(1.0))
     limit = model.exact(relative).mul(model.exact(x).abs())
