@@ -16,7 +16,7 @@ SPEC.md and README.md give the rest.
 - Formats with different offsets are unequal, and an offset of -0 reads back as 0. A format prints its offset or its plain zeros last.
 - An unsigned format with no offset stores -0.0 as 0, and counts that as exact.
 - An infinity that's packed into a format without one has overflowed, and becomes the end of the range that's nearest to it. It never becomes a NaN.
-- A tie under `:half_even` goes to the even bit pattern, so with no fraction bits it goes to the even exponent field.
+- A tie under `:half_even` goes to the even bit pattern, whatever the offset, so with no fraction bits it goes to the even exponent field.
 - `Packed` doesn't look at the padding of the bytes that it's given.
 - `Tolerance.allows` takes no rounding, and only looks at the margins.
 - Of the candidates that are equally narrow, a proposal has no offset if it can, and then the fewest exponent bits. Next it prefers `:ieee` to `:nan_only` to `:finite`, then subnormals, then a sign, then the bias nearest to the standard one, and then the lower bias. The sign never decides, since dropping one that isn't needed saves a bit.

@@ -1,17 +1,23 @@
 import anyfloat { Format, Packed, Tolerance }
 
-test "the example in README.md gives what its comments say" {
-  readings = [21.37, 19.02, -3.5, 0.004, 250.0]
-  (bytewide, report) = Format(4, 3).pack(readings)
-  expect "{bytewide.unpack()}" == "[22, 20, -3.5, 0.00390625, Infinity]"
-  expect "{report}" == "1 exact, 3 rounded, 0 vanished, 1 overflowed"
+const readings: List<F64> = [21.37, 19.02, -3.5, 0.004, 250.0]
 
+test "README.md's main example gives what its comments say" {
   format = anyfloat.propose(readings, Tolerance { relative: 0.001 })
-  expect "{format}" == "signed e4m9, bias 7, IEEE specials, subnormals"
-  (packed, _) = format.pack(readings)
-  for i, stored in Packed(format, readings.size, packed.bytes).unpack() {
-    expect (stored - readings[i]).abs() <= 0.001 * readings[i].abs()
-  }
+  expect "{format}" == "signed e4m9, bias 7, IEEE specials, subnormals" and format.width() == 14
+
+  (packed, report) = format.pack(readings)
+  expect packed.bytes.size == 9 and "{report}" == "2 exact, 3 rounded, 0 vanished, 0 overflowed"
+
+  stored = Packed(format, readings.size, packed.bytes).unpack()
+  expect "{stored}" == "[21.375, 19.03125, -3.5, 0.003997802734375, 250]"
+  for i, reading in readings { expect (stored[i] - reading).abs() <= 0.001 * reading.abs() }
+}
+
+test "README.md's example of choosing a format gives what its comments say" {
+  (packed, report) = Format(4, 3).pack(readings)
+  expect "{packed.unpack()}" == "[22, 20, -3.5, 0.00390625, Infinity]"
+  expect "{report}" == "1 exact, 3 rounded, 0 vanished, 1 overflowed"
 }
 
 test "README.md's example of offsets gives what its comments say" {
