@@ -30,7 +30,7 @@ test "README.md's example of offsets gives what its comments say" {
   expect "{by_hand.round(-1001.1, :floor)}" == "-1001.25"
 }
 
-test "README.md's example of plain zeros gives what its comments say, and its advice on -0.0 works" {
+test "README.md's example of plain zeros gives what it says, and its advice on -0.0 works" {
   format = anyfloat.e4m3.with_plain_zeros()
   expect "{format}" == "signed e4m3, bias 7, NaN only, subnormals, plain zeros"
   values = [-0.0001, 0.0001, -1.0]
